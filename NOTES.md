@@ -1,0 +1,21 @@
+# Notes
+
+## Open questions
+- SPEC.md says to set aside the failures that a suspect explains, and is silent on the passing runs
+  in which it was seen true. They are set aside too. If they stayed, the suspect's opposite would be
+  true in all the remaining failures but in only some passes, and would be blamed for the next bug.
+- SPEC.md ranks by how much a condition raises the chance of failure. That has to be estimated, and
+  the ranking uses the low end of the estimate, so that 5 failures in 5 runs don't outrank 990 in
+  1,000.
+
+## Rules that must always hold
+1. Every failure is counted once: those assigned to the suspects and those left unexplained add up
+   to the total.
+2. A condition that a run didn't sample is unknown. That run counts neither for it nor against it,
+   and its failure is never assigned to it.
+3. No condition is blamed merely because failing runs reach its code, or reach it more often.
+4. Each suspect is the condition that most raises the chance of failure in the runs that earlier
+   suspects left, so a common bug doesn't hide a rare one.
+5. Sampling never changes what a run does, and a report holds only what really happened in its run.
+6. Sampling is fair: each visit to a site has the same chance, whatever the rhythm of the program.
+7. The same program, options and seed give the same answer.
