@@ -1,0 +1,64 @@
+// Decides which visits to sample, by a random countdown at each site.
+//
+// Sampling every Nth visit would miss anything with the same rhythm, and tossing a coin at every
+// visit would be slow. A countdown that's drawn from the geometric distribution picks the same
+// visits as the coin would, and a visit that isn't sampled costs only a decrement and a test.
+import hint
+import random
+import ./machine { Crash }
+import ./program { Outcome, SiteId }
+import ./report { Report, Sighting }
+
+// A site is sampled at one visit in this many, on average.
+pub type Period = Int where it >= 1
+
+// The chance of skipping a visit is exp(1 / scale).
+data Meter { scale: F64, counts: [Size; 3] = [0; 3] }
+
+pub type Sampler {
+  rng: random.Rng,
+  skips: List<Size>,  // how many more visits each site skips. It's apart so that it stays in cache
+  meters: List<Meter>,
+  sampled: List<SiteId> = [],  // the sites that have a sample in this run
+  scratch: List<Sighting> = [],
+}
+
+fn draw_skips(edit rng: random.Rng, scale: F64) -> Size {
+  if scale == 0.0 { return 0 }
+
+  // No simulation makes 2^56 visits, so a longer countdown would act just the same.
+  ((1.0 - rng.float()).ln() * scale).floor().to_int_clamped(0, 1 << 56)
+}
+
+pub fn Sampler.new(periods: [Period], take rng: random.Rng) -> Sampler {
+  meters = periods.map(period => Meter { scale: 1.0 / (-1.0 / F64(period)).log1p() })
+  skips = meters.map(meter => draw_skips(edit rng, meter.scale))
+  Sampler { rng, skips, meters }
+}
+
+pub inline fn Sampler.visit(edit self, site: SiteId, outcome: Outcome) {
+  edit skips = @skips[site]
+  if skips > 0 { skips -= 1 } else { @sample(site, outcome) }
+}
+
+fn Sampler.sample(edit self, site: SiteId, outcome: Outcome) {
+  hint.no_inline()
+  edit meter = @meters[site]
+  if meter.counts == [0; 3] { @sampled.push(site) }
+  meter.counts[outcome] += 1
+  @skips[site] = draw_skips(edit @rng, meter.scale)
+}
+
+// Ends a run. The countdowns carry on into the next, which is fair because what's left of a
+// geometric countdown is distributed just as a new one is. So this only costs time for the sites
+// that were sampled.
+pub fn Sampler.finish_run(edit self, crash: Crash?) -> Report {
+  @sampled.sort()
+  @scratch.clear()
+  for site in @sampled {
+    @scratch.push(Sighting { site, counts: replace(edit @meters[site].counts, [0; 3]) })
+  }
+
+  @sampled.clear()
+  Report(crash, @scratch)
+}
