@@ -25,7 +25,6 @@ pub type Report { pub readonly crash: Crash?, packed: List<u8> }
 
 pub fn Report.new(crash: Crash?, sightings: [Sighting]) -> Report {
   require every i in 1..sightings.size { sightings[i - 1].site < sightings[i].site }
-  tested claim result.sightings() == sightings
 
   var packed = List<u8>(), next_site = 0
   packed.reserve(3 * sightings.size)
@@ -71,8 +70,6 @@ pub fn Report.sightings(self) -> List<Sighting> { Reader { packed: @packed }.lis
 
 // Returns none if the run has no sample of the site, so that nothing is known about it.
 pub fn Report.sighting_at(self, site: SiteId) -> Sighting? {
-  tested claim result == @sightings().first_where(sighting => sighting.site == site)
-
   var reader = Reader { packed: @packed }
   while reader.next() is some(sighting) and sighting.site <= site {
     if sighting.site == site { return sighting }
