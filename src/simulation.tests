@@ -1,0 +1,65 @@
+import ./assembler
+
+// It goes round a loop 200 times, and fails if any of its inputs there was 0.
+const looping = """
+  fn main()
+  top:
+    x = input 500
+    x = same(x)
+    check x != 0
+    i = i + 1
+    if i < 200 goto top
+    if x < 250 goto end
+  end:
+  fn same(x)
+    return x
+  """
+
+fn simulated(period: Period, runs: Size = 300, seed: Int = 1) -> Simulation {
+  program = assembler.assemble(looping)
+  simulate_runs(program, uniform_periods(program, period), Setup { runs, seed, max_steps: 9999 })
+}
+
+test "sampling changes no run, and reports only what happened in that run" {
+  full = simulated(1)
+  sparse = simulated(each(2, 50, 1_000_000))
+  expect sparse.visits == full.visits
+  expect sparse.reports.map(report => report.crash) == full.reports.map(report => report.crash)
+  for run, report in sparse.reports {
+    for sighting in report.sightings() {
+      whole = full.reports[run].sighting_at(sighting.site) else panic("it wasn't reached")
+      for outcome in 0..3 { expect sighting.counts[outcome] <= whole.counts[outcome] }
+    }
+  }
+}
+
+test "a period of 1 samples every visit" {
+  full = simulated(1)
+  expect full.reports.sum(report => report.sightings().sum(each => each.samples())) == full.visits
+}
+
+test "a seed gives the same runs however many are asked for, and another seed gives others" {
+  longest = simulated(9, runs: 600).reports.map(report => report.sightings())
+  runs: Size = each(0, 1, 255, 256, 257, 600)
+  expect simulated(9, runs).reports.map(report => report.sightings()) == longest[..runs]
+  expect simulated(9, runs: 1, seed: 2).reports[0].sightings() != longest[0]
+  expect longest[0] != longest[256]
+}
+
+test "busy sites get long periods, and quiet or unreached ones are always sampled" {
+  program = assembler.assemble("""
+    fn main()
+      hangs = input 10
+    top:
+      i = i + 1
+      i = i * hangs
+      if i == 0 goto top
+      i = 0
+    again:
+      i = i + 1
+      if i < 100 goto again
+      return
+      if i < 0 goto top
+    """)
+  expect tuned_periods(program, Setup { runs: 100, seed: 1, max_steps: 9999 }) == [1, 50, 1]
+}
