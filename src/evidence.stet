@@ -1,0 +1,82 @@
+// Decides whether a condition deserves blame, and how much.
+
+// Shares are counted in whole numbers, so that taking a run away exactly undoes adding it.
+pub const whole_share = 1 << 20
+
+// A rise in the chance of failure is counted in billionths.
+pub const certainty = 1_000_000_000
+
+// Roughly the most that the chance may be, in each round, of blaming any innocent condition.
+const false_alarm_chance = 0.01
+
+// The standard deviations by which an estimate is moved toward innocence.
+const caution = 2.0
+
+pub data Split { failed: Size = 0, passed: Size = 0 }
+
+pub fn Split.total(self) -> Int { @failed + @passed }
+
+// What's known about one condition. Runs that didn't sample its site are in none of these.
+pub data Evidence {
+  seen: Split,   // the runs that sampled its site
+  held: Split,   // those of them in which it was true at least once
+  share: Split,  // the sum, over those runs, of the part of each run's samples in which it was true
+} where held.failed <= seen.failed and held.passed <= seen.passed
+
+// Whether runs fail more often when the condition is true than when its site is merely seen.
+pub spec fn raises_chance(evidence: Evidence) -> Bool {
+  evidence.held.failed * (evidence.seen.failed + evidence.seen.passed)
+    > evidence.seen.failed * (evidence.held.failed + evidence.held.passed)
+}
+
+// Returns a cautious estimate of how much the condition's being true raises the chance of failure,
+// or none if it deserves no blame. The more `candidates` there are, the more evidence each needs.
+pub fn Evidence.rise(self, candidates: Size) -> Int? {
+  claim if result is some(rise) { rise > 0 and raises_chance(self) }
+
+  // Being reached earns no blame: not for a condition that's true wherever it's seen, nor for one
+  // in code that only failing runs reach, nor for one that no failing run found true.
+  claim if @held == @seen or @seen.passed == 0 or @held.failed == 0 { result is none }
+
+  if i128(@held.failed) * @seen.passed <= i128(@held.passed) * @seen.failed { return none }
+  if @surprise() < (F64(candidates) / false_alarm_chance).ln() { return none }
+
+  // The rise is the gap between the runs in which it held and the others that saw it, scaled by the
+  // others' part of the whole. Those two groups are independent, so each can have its own margin.
+  others = Split { failed: @seen.failed - @held.failed, passed: @seen.passed - @held.passed }
+  gap = @held.chance_of_failure(-caution) - others.chance_of_failure(caution)
+  estimate = gap * F64(others.total()) / F64(@seen.total())
+  rise = (estimate * F64(certainty)).floor().to_int() else panic("neither group is empty")
+  if rise > 0 { rise } else { none }
+}
+
+// Returns the end of Wilson's interval that's this many standard deviations above the estimate.
+fn Split.chance_of_failure(self, deviations: F64) -> F64 {
+  (failed, runs, square) = (F64(@failed), F64(@total()), deviations * deviations)
+  spread = (failed * F64(@passed) / runs + square / 4.0).sqrt()
+  (failed + square / 2.0 + deviations * spread) / (runs + square)
+}
+
+// Returns how strongly the failing runs' samples favor the condition over the passing runs', as the
+// logarithm of a likelihood ratio (half of a G-test's statistic), or 0 if they don't.
+//
+// This compares shares, and not runs in which it held. If failing runs go round a loop more often,
+// they get more chances to see any condition in it true, but its share of their samples is the
+// same.
+fn Evidence.surprise(self) -> F64 {
+  in_failed = F64(@share.failed) / F64(whole_share)
+  in_passed = F64(@share.passed) / F64(whole_share)
+  overall = (in_failed + in_passed) / F64(@seen.total())
+  if in_failed <= overall * F64(@seen.failed) { return 0.0 }
+
+  divergence(in_failed, F64(@seen.failed), overall)
+    + divergence(in_passed, F64(@seen.passed), overall)
+}
+
+fn divergence(hits: F64, runs: F64, chance: F64) -> F64 {
+  log_ratio(hits, runs * chance) + log_ratio(runs - hits, runs * (1.0 - chance))
+}
+
+fn log_ratio(observed: F64, expected: F64) -> F64 {
+  if observed > 0.0 { observed * (observed / expected).ln() } else { 0.0 }
+}

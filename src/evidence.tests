@@ -1,0 +1,55 @@
+// The evidence from runs that each took one sample, given as (failed, passed).
+fn sampled_once(when_true: (Size, Size), when_false: (Size, Size)) -> Evidence {
+  Evidence {
+    seen: Split { failed: when_true.0 + when_false.0, passed: when_true.1 + when_false.1 },
+    held: Split { failed: when_true.0, passed: when_true.1 },
+    share: Split { failed: when_true.0 * whole_share, passed: when_true.1 * whole_share },
+  }
+}
+
+fn points(evidence: Evidence) -> F64 { 100.0 * F64(evidence.rise(100) else 0) / F64(certainty) }
+
+test "the statistics match figures worked out separately" {
+  // Wilson's 95% interval for 81 of 263, from Newcombe (1998).
+  expect Split { failed: 81, passed: 182 }.chance_of_failure(-1.96).is_near(0.2553, 0.0001)
+  expect Split { failed: 81, passed: 182 }.chance_of_failure(1.96).is_near(0.3662, 0.0001)
+
+  // Two groups of ten that are wholly apart have a likelihood ratio of 2^20.
+  expect sampled_once((10, 0), (0, 10)).surprise().is_near(20.0 * F64(2).ln(), 1e-9)
+}
+
+test "with plenty of runs, the rise is the chance when true less the chance when seen" {
+  // That's 90% against 18%.
+  expect 71.9 < points(sampled_once((900_000, 100_000), (900_000, 8_100_000))) < 72.0
+}
+
+test "a few unlucky runs aren't enough, and more candidates need more" {
+  expect sampled_once((2, 0), (50, 950)).rise(100) is none
+  expect sampled_once((5, 0), (50, 950)).rise(100) is not none
+  expect sampled_once((5, 0), (50, 950)).rise(1_000_000) is none
+}
+
+test "990 failures in 1,000 runs outrank 5 in 5" {
+  expect points(sampled_once((990, 10), (5, 99_000))) > points(sampled_once((5, 0), (990, 99_010)))
+}
+
+test "a cause that's nearly always true is still blamed" {
+  expect sampled_once((950, 8550), (0, 500)).rise(100) is not none
+}
+
+test "the rise is never more than the plain estimate" (a: u32, b: u32, c: u32, d: u32) {
+  evidence = sampled_once((a, b), (c, d))
+  rise = evidence.rise(1) else return
+  plain =
+    F64(a) / F64(evidence.held.total()) - F64(evidence.seen.failed) / F64(evidence.seen.total())
+  expect F64(rise) / F64(certainty) <= plain
+}
+
+test "more chances to be seen true in failing runs earn no blame" {
+  // It's true in a tenth of all samples. Failing runs take 50 samples, and passing runs take one.
+  expect Evidence {
+    seen: Split { failed: 1000, passed: 9000 },
+    held: Split { failed: 995, passed: 900 },
+    share: Split { failed: 100 * whole_share, passed: 900 * whole_share },
+  }.rise(100) is none
+}
