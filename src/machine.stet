@@ -42,7 +42,7 @@ pub fn Machine.run(
   edit self,
   program: Program,
   max_steps: Size,
-  take inputs: random.Rng,
+  inputs: random.Rng,
   visit: fn(SiteId, Outcome),
 ) -> Crash? {
   main = program.functions[program.main]
@@ -53,6 +53,7 @@ pub fn Machine.run(
   @stack.extend(main.frame)
   @callers.clear()
 
+  var rng = copy inputs
   code = program.code[..]
   edit memory = @memory[..]
   var next: Int = main.entry, base: Size = 0, steps_left = max_steps
@@ -86,7 +87,7 @@ pub fn Machine.run(
         :input(to, limit) => {
           count = frame[limit]
           if count < 1 { return crash(program, :empty_input, at) }
-          frame[to] = inputs.below(count)
+          frame[to] = rng.below(count)
         }
         :load(to, array, index) => {
           offset = frame[index]
