@@ -12,7 +12,7 @@ pub fn Condition.in_run(self, report: Report) -> Knowledge {
   claim (result == :unknown) == (report.sighting_at(@site) is none)
 
   sighting = report.sighting_at(@site) else return :unknown
-  if sighting.samples_of(@outcomes) > 0 { :seen_true } else { :seen_false }
+  if sighting.outcomes() & @outcomes != 0 { :seen_true } else { :seen_false }
 }
 
 // They are in order of line, and `< 0` comes before `<= 0`. A tie goes to the one that's first.

@@ -15,10 +15,9 @@ pub data Sighting { site: SiteId, counts: [Size; 3] } where counts[0] + counts[1
 
 pub fn Sighting.samples(self) -> Int { @counts[0] + @counts[1] + @counts[2] }
 
-pub fn Sighting.samples_of(self, outcomes: Outcomes) -> Int {
-  (if outcomes & 1 != 0 { @counts[0] } else { 0 })
-    + (if outcomes & 2 != 0 { @counts[1] } else { 0 })
-    + (if outcomes & 4 != 0 { @counts[2] } else { 0 })
+// Returns the outcomes that were seen at least once.
+pub fn Sighting.outcomes(self) -> Outcomes {
+  u8(Int(@counts[0] > 0) + 2 * Int(@counts[1] > 0) + 4 * Int(@counts[2] > 0))
 }
 
 pub type Report { pub readonly crash: Crash?, packed: List<u8> }
@@ -29,10 +28,8 @@ pub fn Report.new(crash: Crash?, sightings: [Sighting]) -> Report {
   var packed = List<u8>(), next_site = 0
   packed.reserve(3 * sightings.size)
   for sighting in sightings {
-    counts = sighting.counts
-    seen = Int(counts[0] > 0) | (Int(counts[1] > 0) << 1) | (Int(counts[2] > 0) << 2)
-    leb128.put(edit packed, u64(8 * (Int(sighting.site) - next_site) + seen))
-    for count in counts {
+    leb128.put(edit packed, u64(8 * (Int(sighting.site) - next_site) + sighting.outcomes()))
+    for count in sighting.counts {
       if count > 0 { leb128.put(edit packed, u64(count)) }
     }
 

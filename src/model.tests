@@ -1,0 +1,47 @@
+// A slow, plain account of the evidence, which works on every sample and never on a packed report.
+import ./evidence { Evidence, Split }
+import ./machine { Crash }
+import ./program { Outcome, Outcomes }
+import ./report { Report, Sighting }
+
+// `samples` has the outcomes that were sampled at each site.
+pub data Run { failed: Bool, samples: [List<Outcome>; 3] }
+
+pub fn Run.report(self) -> Report {
+  var sightings = List<Sighting>()
+  for site, seen in @samples {
+    if seen.is_empty() { continue }
+    counts: [Size; 3] = [seen.count(o => o == 0), seen.count(o => o == 1), seen.count(o => o == 2)]
+    sightings.push(Sighting { site: u32(site), counts })
+  }
+
+  Report(if @failed { Crash { fault: :failed_check, line: 1 } } else { none }, sightings)
+}
+
+pub fn Run.found_true(self, site: Int, outcomes: Outcomes) -> Bool {
+  @samples[site].any(outcome => (outcomes >> outcome) & 1 == 1)
+}
+
+// Each outcome's share is rounded down by itself.
+fn Run.share(self, site: Int, outcomes: Outcomes) -> Int {
+  seen = @samples[site]
+  [0, 1, 2]
+    .filter(outcome => (outcomes >> outcome) & 1 == 1)
+    .sum(outcome => seen.count(o => o == outcome) * 1_048_576 / seen.size)
+}
+
+fn split(runs: [Run], amount: fn(Run) -> Int) -> Split {
+  Split {
+    failed: runs.filter(run => run.failed).sum(amount),
+    passed: runs.filter(run => not run.failed).sum(amount),
+  }
+}
+
+pub fn plain_evidence(runs: [Run], site: Int, outcomes: Outcomes) -> Evidence {
+  known = runs.filter(run => not run.samples[site].is_empty())
+  Evidence {
+    seen: split(known, _ => 1),
+    held: split(known, run => Int(run.found_true(site, outcomes))),
+    share: split(known, run => run.share(site, outcomes)),
+  }
+}
