@@ -1,0 +1,90 @@
+import ./model { plain_evidence }
+import ./program { Outcome }
+
+const three_sites: List<Site> = [
+  Site { kind: :branch, line: 1, function: "main", text: "a" },
+  Site { kind: :branch, line: 2, function: "main", text: "b" },
+  Site { kind: :returned, line: 3, function: "main", text: "f()" },
+]
+
+fn times(count: Size, failed: Bool, samples: [List<Outcome>; 3]) -> List<model.Run> {
+  List.filled(count, model.Run { failed, samples })
+}
+
+// Returns each suspect with its number of failures, and then the number that are unexplained.
+fn verdict(runs: [model.Run]) -> (List<Text>, Int) {
+  diagnosis = diagnose(three_sites, runs.map(run => run.report()))
+  lines = diagnosis.suspects.map(suspect => "{suspect.condition.text}: {suspect.failures.size}")
+  (lines, diagnosis.unexplained.size)
+}
+
+test "a rare bug is found behind a common one, and the common one's echo isn't" {
+  runs = times(400, true, [[1], [1], [2]])
+    + times(10, false, [[0], [1], [2]])
+    + times(20, true, [[0], [0], [0]])
+    + times(20, false, [[0], [0], [0]])
+    + times(1000, false, [[0], [0], [2]])
+  expect verdict(runs) == (["a is true: 400", "f() returns < 0: 20"], 0)
+}
+
+test "a failure that didn't sample the suspect stays unexplained" {
+  runs = times(30, true, [[1], [], []])
+    + times(70, true, [[], [], []])
+    + times(900, false, [[0], [], []])
+  expect verdict(runs) == (["a is true: 30"], 70)
+}
+
+test "code that only failing runs reach isn't blamed" {
+  runs = times(50, true, [[], [1], [0]])
+    + times(50, true, [[], [0], [0]])
+    + times(900, false, [[], [], []])
+  expect verdict(runs) == ([], 100)
+}
+
+test "a suspect's opposite isn't blamed for failures that have nothing to do with it" {
+  runs = times(2500, true, [[1], [], []])
+    + times(2500, false, [[1], [], []])
+    + times(500, true, [[0], [], []])
+    + times(4500, false, [[0], [], []])
+  expect verdict(runs) == (["a is true: 2500"], 500)
+}
+
+test "a tie goes to the earlier line, and a failure with two causes is counted once" {
+  runs = times(50, true, [[1], [0], []])
+    + times(50, true, [[0], [1], []])
+    + times(10, true, [[1], [1], []])
+    + times(900, false, [[0], [0], []])
+  expect verdict(runs) == (["a is true: 60", "b is true: 50"], 0)
+}
+
+test "with no runs, no failures or no passes, there are no suspects" {
+  expect verdict([]) == ([], 0)
+  expect verdict(times(50, false, [[0], [], []]) + times(50, false, [[1], [], []])) == ([], 0)
+  expect verdict(times(50, true, [[0], [], []]) + times(50, true, [[1], [], []])) == ([], 100)
+}
+
+// Each run is repeated, so that there's often enough evidence for several suspects.
+type Copies = Int where 1 <= it <= 40
+type Groups = List<(model.Run, Copies)> where it.size <= 8
+
+test "each suspect is the best by a fresh count of the runs that are left" (groups: Groups) {
+  var left = groups.flat_map(((run, copies)) => List.filled(copies, run))
+  diagnosis = diagnose(three_sites, left.map(run => run.report()))
+  candidates = conditions.list(three_sites)
+  for suspect in diagnosis.suspects {
+    Condition { site, outcomes, .. } = suspect.condition
+    expect suspect.evidence == plain_evidence(left, site, outcomes)
+    expect suspect.evidence.rise(10) == suspect.rise
+    for other in candidates {
+      expect (plain_evidence(left, other.site, other.outcomes).rise(10) else 0) <= suspect.rise
+    }
+
+    expect suspect.failures.size == left.count(run => run.failed and run.found_true(site, outcomes))
+    left.retain(run => not run.found_true(site, outcomes))
+  }
+
+  expect diagnosis.unexplained.size == left.count(run => run.failed)
+  for other in candidates {
+    expect plain_evidence(left, other.site, other.outcomes).rise(10) is none
+  }
+}
