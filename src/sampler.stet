@@ -21,6 +21,7 @@ pub type Sampler {
   meters: List<Meter>,
   sampled: List<SiteId> = [],  // the sites that have a sample in this run
   scratch: List<Sighting> = [],
+  pub readonly samples: Int = 0,  // in all runs so far
 }
 
 fn draw_skips(edit rng: random.Rng, scale: F64) -> Size {
@@ -46,6 +47,7 @@ fn Sampler.sample(edit self, site: SiteId, outcome: Outcome) {
   edit meter = @meters[site]
   if meter.counts == [0; 3] { @sampled.push(site) }
   meter.counts[outcome] += 1
+  @samples += 1
   @skips[site] = draw_skips(edit @rng, meter.scale)
 }
 

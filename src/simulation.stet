@@ -18,7 +18,7 @@ const samples_per_site = 2
 pub data Setup { runs: Size, seed: Int, max_steps: Size }
 
 // `visits` is how many samples there would be if nothing were skipped.
-pub data Simulation { reports: List<Report> = [], visits: Int = 0 }
+pub data Simulation { reports: List<Report> = [], samples: Int = 0, visits: Int = 0 }
 
 // Inputs and countdowns come from different streams, so a run does the same however it's sampled.
 fn simulate_batch(program: Program, periods: [Period], setup: Setup, batch: Int) -> Simulation {
@@ -35,7 +35,7 @@ fn simulate_batch(program: Program, periods: [Period], setup: Setup, batch: Int)
     reports.push(sampler.finish_run(crash))
   }
 
-  Simulation { reports, visits }
+  Simulation { reports, samples: sampler.samples, visits }
 }
 
 // `periods` has one for each of the program's sites.
@@ -50,6 +50,7 @@ pub fn simulate_runs(program: Program, periods: [Period], setup: Setup) -> Simul
   var all = Simulation {}
   all.reports.reserve(setup.runs)
   for batch in take batches {
+    all.samples += batch.samples
     all.visits += batch.visits
     all.reports.append(take batch.reports)
   }

@@ -33,9 +33,11 @@ test "sampling changes no run, and reports only what happened in that run" {
   }
 }
 
-test "a period of 1 samples every visit" {
-  full = simulated(1)
-  expect full.reports.sum(report => report.sightings().sum(each => each.samples())) == full.visits
+test "the reports hold every sample, and a period of 1 samples every visit" {
+  period: Period = each(1, 7)
+  Simulation { reports, samples, visits } = simulated(period)
+  expect reports.sum(report => report.sightings().sum(each => each.samples())) == samples
+  expect (samples == visits) == (period == 1)
 }
 
 test "a seed gives the same runs however many are asked for, and another seed gives others" {
