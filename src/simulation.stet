@@ -68,8 +68,6 @@ pub fn tuned_periods(program: Program, setup: Setup) -> List<Period> {
   pilot = Setup { ..setup, runs: min(setup.runs, pilot_runs) }
   var visits = List.filled(program.sites.size, 0), runs = List.filled(program.sites.size, 0)
   for report in simulate_runs(program, uniform_periods(program, 1), pilot).reports {
-    // A run that hangs would make its loop look as busy as the step limit allows.
-    if report.crash?.fault == :hang { continue }
     for sighting in report.sightings() {
       visits[sighting.site] += sighting.samples()
       runs[sighting.site] += 1

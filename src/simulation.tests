@@ -51,17 +51,19 @@ test "a seed gives the same runs however many are asked for, and another seed gi
 test "busy sites get long periods, and quiet or unreached ones are always sampled" {
   program = assembler.assemble("""
     fn main()
-      hangs = input 10
+      if i == 1 goto top
     top:
       i = i + 1
-      i = i * hangs
-      if i == 0 goto top
-      i = 0
-    again:
-      i = i + 1
-      if i < 100 goto again
+      if i < 100 goto top
       return
       if i < 0 goto top
     """)
   expect tuned_periods(program, Setup { runs: 100, seed: 1, max_steps: 9999 }) == [1, 50, 1]
+}
+
+test "a loop that's only busy when a run hangs is still sampled sparsely" {
+  program = assembler.assemble("fn main()\nx = input 10\nwait:\nif x == 0 goto wait")
+  setup = Setup { runs: 300, seed: 1, max_steps: 9999 }
+  samples = simulate_runs(program, tuned_periods(program, setup), setup).samples
+  expect 1 * 300 < samples < 3 * 300
 }

@@ -9,6 +9,7 @@ expect_text() {
 for seed in 1 2 3 4 5; do
   "$PROGRAM" --seed $seed > out
   expect_text '. find(item) returns < 0 (line 10'
+  expect_text '. charge(weight) returns < 0 (line 17'
   expect_text '. weigh(lines) returns == 0 (line 12'
   expect_text '. speed >= 6 is false (line 14'
   [ "$(grep -c '^[0-9]*\. ' out)" = 4 ] || { echo "expected four suspects: $(cat out)"; exit 1; }
