@@ -11,6 +11,7 @@ import ./source
 import ./summary
 
 const sample_program: [u8] = embed "../examples/shop.asm"
+const default_budget = 50
 
 type Count = u32 where it >= 1
 
@@ -19,10 +20,11 @@ type Count = u32 where it >= 1
 data Options {
   program: cli.File?,          // the program's text. The default is a shop with five bugs
   runs: Count = 20_000,        // how many runs to simulate
-  one_in: Period?,             // sample one visit in N everywhere. The default is to tune each site
+  budget: Count?,              // the samples that an average run can afford (50 by default)
+  one_in: Period?,             // sample one visit in N at every site, in place of a budget
   max_steps: Count = 100_000,  // a run that needs more instructions than this fails as a hang
   seed: Int = 1,               // chooses the runs' inputs and the countdowns
-}
+} where budget is none or one_in is none, "--budget and --one-in can't be used together"
 
 Options is cli.Cli { program as "PROGRAM", runs as "-n --runs" }
 
@@ -43,7 +45,7 @@ fn main() -> u8 {
   setup = Setup { runs: options.runs, seed: options.seed, max_steps: options.max_steps }
   periods = match options.one_in {
     some(period) => simulation.uniform_periods(program, period)
-    none => simulation.tuned_periods(program, setup)
+    none => simulation.tuned_periods(program, setup, options.budget else default_budget)
   }
 
   simulated = simulation.simulate_runs(program, periods, setup)

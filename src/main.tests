@@ -54,6 +54,7 @@ test "each option reaches the simulation" with scenarios {
     plain = run_command("divider -n 400").stdout
     expect run_command("divider -n 400 --seed 1").stdout == plain
     expect run_command("divider -n 400 --seed 2").stdout != plain
+    expect run_command("-n 10 --budget 99999").stdout == run_command("-n 10 --one-in 1").stdout
     expect run_command("divider -n 400 --one-in 999999999").stdout.contains("Sampled 0 of 400 ")
     expect run_command("divider -n 400 --max-steps 1").stdout
       .contains("400  out of steps at line 5")
@@ -68,7 +69,14 @@ test "a mistake in the program exits with 1, and a wrong command line with 2" wi
     expect not wrong.stderr.contains("\u{1b}")
     expect run_command("x")
       == CommandResult { exit_code: 2, stderr: "bugloc: \"x\": no such file or folder\n" }
-    for option in ["--runs 0", "--one-in 0", "--max-steps 0", "--seed x"] {
+    for option in [
+      "--runs 0",
+      "--one-in 0",
+      "--max-steps 0",
+      "--seed x",
+      "--budget 0",
+      "--budget 1 --one-in 1",
+    ] {
       expect run_command("sound {option}").exit_code == 2
     }
   })

@@ -12,9 +12,6 @@ const batch_runs = 256
 // The number of runs that are watched in full to choose the periods.
 const pilot_runs = 1000
 
-// A tuned site takes at most about this many samples in an average run that reaches it.
-const samples_per_site = 2
-
 pub data Setup { runs: Size, seed: Int, max_steps: Size }
 
 // `visits` is how many samples there would be if nothing were skipped.
@@ -62,19 +59,31 @@ pub fn uniform_periods(program: Program, period: Period) -> List<Period> {
   List.filled(program.sites.size, period)
 }
 
-// Gives busy sites long periods and quiet sites short ones. Nearly all the cost of sampling is in
-// hot loops, while one period for all would almost never see a branch that a run takes only once.
-pub fn tuned_periods(program: Program, setup: Setup) -> List<Period> {
+// Gives busy sites long periods and quiet sites short ones, so that an average run takes at most
+// about `budget` samples. Nearly all visits are in hot loops, and one period for all would almost
+// never see a branch that a run takes only once.
+pub fn tuned_periods(program: Program, setup: Setup, budget: u32) -> List<Period> {
+  require setup.runs > 0, budget > 0
+
   pilot = Setup { ..setup, runs: min(setup.runs, pilot_runs) }
-  var visits = List.filled(program.sites.size, 0), runs = List.filled(program.sites.size, 0)
+  var visits = List.filled(program.sites.size, 0)
   for report in simulate_runs(program, uniform_periods(program, 1), pilot).reports {
-    for sighting in report.sightings() {
-      visits[sighting.site] += sighting.samples()
-      runs[sighting.site] += 1
-    }
+    for sighting in report.sightings() { visits[sighting.site] += sighting.samples() }
   }
 
-  List.filled_by(program.sites.size, site => {
-    if runs[site] == 0 { 1 } else { visits[site].ceil_div(runs[site] * samples_per_site) }
-  })
+  share_budget(visits, pilot.runs * Int(budget))
+}
+
+// Each site gets an equal share of the samples, and what a quiet site can't use goes to the others.
+fn share_budget(visits: [Int], budget: Int) -> List<Period> {
+  require budget > 0
+
+  var left = budget, sharers = visits.size
+  for count in visits.sorted() {
+    if i128(count) * sharers >= left { break }
+    left -= count
+    sharers -= 1
+  }
+
+  visits.map(count => max(1, Int((i128(count) * sharers + left - 1) / left)))
 }

@@ -58,12 +58,29 @@ test "busy sites get long periods, and quiet or unreached ones are always sample
       return
       if i < 0 goto top
     """)
-  expect tuned_periods(program, Setup { runs: 100, seed: 1, max_steps: 9999 }) == [1, 50, 1]
+  expect tuned_periods(program, Setup { runs: 100, seed: 1, max_steps: 9999 }, 3) == [1, 50, 1]
 }
 
 test "a loop that's only busy when a run hangs is still sampled sparsely" {
   program = assembler.assemble("fn main()\nx = input 10\nwait:\nif x == 0 goto wait")
   setup = Setup { runs: 300, seed: 1, max_steps: 9999 }
-  samples = simulate_runs(program, tuned_periods(program, setup), setup).samples
+  samples = simulate_runs(program, tuned_periods(program, setup, 2), setup).samples
   expect 1 * 300 < samples < 3 * 300
+}
+
+test "a budget is kept even if there are more sites than samples" {
+  expect share_budget(List.filled(100, 1), 4) == List.filled(100, 25)
+}
+
+test "the periods keep within the budget, and skip nothing if it covers every visit" (
+  counts: List<u16>,
+  spare: u16,
+) {
+  visits = counts.map(count => Int(count))
+  budget = Int(spare) + 1
+  periods = share_budget(visits, budget)
+  var samples = 0.0
+  for site, period in periods { samples += F64(visits[site]) / F64(period) }
+  expect samples <= F64(budget) + 1e-6
+  if visits.sum() <= budget { expect periods.all(period => period == 1) }
 }
