@@ -47,7 +47,15 @@ pub fn Evidence.rise(self, candidates: Size) -> Int? {
   gap = @held.chance_of_failure(-caution) - others.chance_of_failure(caution)
   estimate = gap * F64(others.total()) / F64(@seen.total())
   rise = (estimate * F64(certainty)).floor().to_int() else panic("neither group is empty")
-  if rise > 0 { rise } else { none }
+  if @is_material(rise) { rise } else { none }
+}
+
+// A rise has to be a whole point, or else a tenth of the chance where the site was seen. A
+// condition that's nearly always true, such as that a loop goes on, says little more than that its
+// code was reached. With enough runs its tiny rise would be significant, and it would take every
+// failure.
+fn Evidence.is_material(self, rise: Int) -> Bool {
+  rise >= certainty / 100 or 10 * i128(rise) * @seen.total() >= i128(@seen.failed) * certainty
 }
 
 // Returns the end of Wilson's interval that's this many standard deviations above the estimate.

@@ -33,8 +33,10 @@ test "990 failures in 1,000 runs outrank 5 in 5" {
   expect points(sampled_once((990, 10), (5, 99_000))) > points(sampled_once((5, 0), (990, 99_010)))
 }
 
-test "a cause that's nearly always true is still blamed" {
-  expect sampled_once((950, 8550), (0, 500)).rise(100) is not none
+test "a rise counts if it's a whole point, or a tenth of the chance it starts from" {
+  expect sampled_once((4750, 4750), (0, 500)).rise(100) is not none      // 47.5% to 50%
+  expect sampled_once((100, 49_900), (0, 50_000)).rise(100) is not none  // 0.1% to 0.2%
+  expect sampled_once((950, 8550), (0, 500)).rise(100) is none           // 9.5% to 10%
 }
 
 test "the rise is never more than the plain estimate" (a: u32, b: u32, c: u32, d: u32) {
