@@ -11,7 +11,18 @@ import ./tally { Tally }
 pub type Run = Size
 
 // The evidence is from the runs that earlier suspects left.
-pub data Suspect { condition: Condition, evidence: Evidence, rise: Int, failures: List<Run> }
+pub data Suspect {
+  condition: Condition,
+  evidence: Evidence,
+  rise: Int,
+  failures: List<Run>,
+  runners_up: List<RunnerUp>,
+}
+
+// Another condition that predicts a suspect's failures. It's often the cause's other end.
+pub data RunnerUp { condition: Condition, rise: Int }
+
+const max_runners_up = 3
 
 pub data Diagnosis { suspects: List<Suspect>, unexplained: List<Run> }
 
@@ -65,6 +76,40 @@ fn set_aside(edit runs: List<Run>, reports: [Report], condition: Condition) -> L
   aside
 }
 
+fn rises_of(candidates: [Condition], tally: Tally) -> List<Int?> {
+  claim result.size == candidates.size
+  claim every at in 0..candidates.size {
+    if result[at] is not none { raises_chance(tally.evidence(candidates[at])) }
+  }
+
+  candidates.map(condition => tally.evidence(condition).rise(candidates.size))
+}
+
+// Returns the best of the conditions that lost their blame when the suspect's runs were set aside,
+// with no more than one from each of the other sites.
+fn runners_up_to(
+  suspect: Condition,
+  candidates: [Condition],
+  before: [Int?],
+  after: [Int?],
+) -> List<RunnerUp> {
+  var cleared = List<RunnerUp>()
+  for at, condition in candidates {
+    if before[at] is some(rise) and after[at] is none and condition.site != suspect.site {
+      cleared.push(RunnerUp { condition, rise })
+    }
+  }
+
+  cleared.sort_by(each => -each.rise)
+  var best = List<RunnerUp>()
+  for each in take cleared {
+    if best.size == max_runners_up { break }
+    if best.all(other => other.condition.site != each.condition.site) { best.push(each) }
+  }
+
+  best
+}
+
 pub fn diagnose(sites: [Site], reports: [Report]) -> Diagnosis {
   // The failures add up, and each failing run is in exactly one of the lists.
   claim result.suspects.sum(suspect => suspect.failures.size) + result.unexplained.size
@@ -93,6 +138,7 @@ pub fn diagnose(sites: [Site], reports: [Report]) -> Diagnosis {
 
   candidates = conditions.list(sites)
   var tally = Tally.of(sites.size, reports), suspects = List<Suspect>()
+  var rises = rises_of(candidates, tally)
   loop {
     invariant every run: Int {
       suspects.sum(suspect => suspect.failures.count(each => each == run))
@@ -100,7 +146,10 @@ pub fn diagnose(sites: [Site], reports: [Report]) -> Diagnosis {
         == Int(is_failure(reports, run))
     }
 
-    rises = candidates.map(condition => tally.evidence(condition).rise(candidates.size))
+    invariant rises.size == candidates.size and every at in 0..candidates.size {
+      if rises[at] is not none { raises_chance(tally.evidence(candidates[at])) }
+    }
+
     best = strongest(rises) else break
     rise = rises[best] else panic("the strongest has a rise")
     condition = candidates[best]
@@ -112,7 +161,10 @@ pub fn diagnose(sites: [Site], reports: [Report]) -> Diagnosis {
     passes = set_aside(edit passing, reports, condition)
     for run in failures { tally.remove(reports[run]) }
     for run in passes { tally.remove(reports[run]) }
-    suspects.push(Suspect { condition, evidence, rise, failures })
+
+    before = replace(edit rises, rises_of(candidates, tally))
+    runners_up = runners_up_to(condition, candidates, before, rises)
+    suspects.push(Suspect { condition, evidence, rise, failures, runners_up })
   }
 
   Diagnosis { suspects, unexplained: failing }

@@ -27,6 +27,18 @@ test "a rare bug is found behind a common one, and the common one's echo isn't" 
   expect verdict(runs) == (["a is true: 400", "f() returns < 0: 20"], 0)
 }
 
+test "a runner-up predicts the same bug as its suspect, and not another" {
+  runs = times(400, true, [[1], [0], [0]])
+    + times(10, false, [[0], [0], [0]])
+    + times(100, true, [[0], [1], [2]])
+    + times(100, false, [[0], [1], [2]])
+    + times(1000, false, [[0], [0], [2]])
+  suspects = diagnose(three_sites, runs.map(run => run.report())).suspects
+  expect suspects.map(suspect => suspect.condition.text) == ["a is true", "b is true"]
+  expect suspects[0].runners_up.map(other => other.condition.text) == ["f() returns < 0"]
+  expect suspects[1].runners_up.is_empty()
+}
+
 test "a failure that didn't sample the suspect stays unexplained" {
   runs = times(30, true, [[1], [], []])
     + times(70, true, [[], [], []])

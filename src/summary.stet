@@ -1,4 +1,5 @@
 // Puts a simulation and its diagnosis into words.
+import ./conditions { Condition }
 import ./evidence { Split, certainty }
 import ./machine { Crash }
 import ./program { Site }
@@ -12,7 +13,11 @@ fn counted(count: Int, noun: Str) -> Text {
 
 fn percent(part: Int, whole: Int) -> Text { (100.0 * F64(part) / F64(whole)).to_fixed(1) }
 
-fn place(site: Site) -> Text { "line {site.line}, in {site.function}" }
+fn located(sites: [Site], condition: Condition) -> Text {
+  site = sites[condition.site]
+  "{condition.text} (line {site.line}, in {site.function})"
+}
+
 fn ending(crash: Crash) -> Text { "{crash.fault.description} at line {crash.line}" }
 
 fn failure_rate(runs: Split) -> Text {
@@ -43,12 +48,17 @@ fn add_crashes(edit out: Text, reports: [Report], failures: [Run]) {
 }
 
 fn add_suspect(edit out: Text, sites: [Site], reports: [Report], suspect: Suspect) {
-  out.add("{suspect.condition.text} ({place(sites[suspect.condition.site])})\n")
+  out.add("{located(sites, suspect.condition)}\n")
   out.add("   Raises the chance of failure by {percent(suspect.rise, certainty)} points or more:\n")
   out.add("     from {failure_rate(suspect.evidence.seen)} where it was sampled\n")
   out.add("     to {failure_rate(suspect.evidence.held)} where it was seen true\n")
   out.add("   Explains {counted(suspect.failures.size, "failure")}:\n")
   add_crashes(edit out, reports, suspect.failures)
+  if not suspect.runners_up.is_empty() { out.add("   Also predicted by:\n") }
+  for other in suspect.runners_up {
+    points = "+{percent(other.rise, certainty)}"
+    out.add("   {points.pad_start(9)}  {located(sites, other.condition)}\n")
+  }
 }
 
 pub fn describe(sites: [Site], simulation: Simulation, diagnosis: Diagnosis) -> Text {

@@ -12,5 +12,6 @@ for seed in 1 2 3 4 5; do
   expect_text '. charge(weight) returns < 0 (line 17'
   expect_text '. weigh(lines) returns == 0 (line 12'
   expect_text '. speed >= 6 is false (line 14'
+  expect_text '  luck == 0 is true (line 62'
   [ "$(grep -c '^[0-9]*\. ' out)" = 4 ] || { echo "expected four suspects: $(cat out)"; exit 1; }
 done
