@@ -11,7 +11,15 @@ fn counted(count: Int, noun: Str) -> Text {
   "{count.with_commas()} {noun}{if count == 1 { "" } else { "s" }}"
 }
 
-fn percent(part: Int, whole: Int) -> Text { (100.0 * F64(part) / F64(whole)).to_fixed(1) }
+// Shows as many places as it takes for a rare failure not to look like none.
+fn percent(part: Int, whole: Int) -> Text {
+  value = 100.0 * F64(part) / F64(whole)
+  var places = 1
+  while 0.0 < value * F64(10).powi(places) < 1.0 { places += 1 }
+  value.to_fixed(places)
+}
+
+expect [percent(0, 9), percent(1, 3), percent(3, 100_000)] == ["0.0", "33.3", "0.003"]
 
 fn located(sites: [Site], condition: Condition) -> Text {
   site = sites[condition.site]
