@@ -13,7 +13,7 @@ import ./summary
 const sample_program: [u8] = embed "../examples/shop.asm"
 const default_budget = 50
 
-type Count = u32 where it >= 1
+type Count = Int where 1 <= it <= 4_294_967_295
 
 // Runs a program many times on an invented machine, and ranks the conditions that best predict each
 // of its bugs.
@@ -45,7 +45,7 @@ fn main() -> u8 {
   setup = Setup { runs: options.runs, seed: options.seed, max_steps: options.max_steps }
   periods = match options.one_in {
     some(period) => simulation.uniform_periods(program, period)
-    none => simulation.tuned_periods(program, setup, options.budget else default_budget)
+    none => simulation.tuned_periods(program, setup, u32(options.budget else default_budget))
   }
 
   simulated = simulation.simulate_runs(program, periods, setup)
