@@ -7,6 +7,9 @@
 - SPEC.md ranks by how much a condition raises the chance of failure. That has to be estimated, and
   the ranking uses the low end of the estimate, so that 5 failures in 5 runs don't outrank 990 in
   1,000.
+- A crash inside a very short, sparsely sampled loop can be put down to "the loop goes on", since the
+  failing runs never see it end. The samples can't tell that from a real cause, so it's allowed if
+  the rise is large enough (see below).
 
 ## Rules that must always hold
 1. Every failure is counted once: those assigned to the suspects and those left unexplained add up
@@ -19,3 +22,15 @@
 5. Sampling never changes what a run does, and a report holds only what really happened in its run.
 6. Sampling is fair: each visit to a site has the same chance, whatever the rhythm of the program.
 7. The same program, options and seed give the same answer.
+
+## Other rules
+- A condition is blamed only if it's true in a larger share of failing runs' samples than of passing
+  runs', by enough that about 1 round in 100, at most, blames any innocent condition by luck.
+- Its rise also has to be a whole percentage point, or a tenth of the chance that it starts from.
+- A tie goes to the earlier line, and then to the narrower condition, such as `< 0` before `<= 0`.
+- A suspect lists up to three runners-up, from different sites: the best conditions that lost their
+  blame when its runs were set aside.
+- The budget is for an average run, as the pilot measured it. A site that the pilot never reached is
+  sampled at every visit. The pilot isn't counted in the summary.
+- A report's size in the summary counts its packed samples, and not how the run ended.
+- Division rounds toward zero, and a remainder has the dividend's sign.
