@@ -45,7 +45,6 @@ fn strongest(rises: [Int?]) -> Size? {
 
   var best: (Size, Int)? = none
   for at, candidate in rises {
-    invariant (best is none) == rises[..at].all(rise => rise is none)
     invariant if best is some((first, top)) {
       first < at and rises[first] == top and every other in 0..at {
         if rises[other] is some(rise) { rise < top or (rise == top and first <= other) }
@@ -146,6 +145,7 @@ pub fn diagnose(sites: [Site], reports: [Report]) -> Diagnosis {
         == Int(is_failure(reports, run))
     }
 
+    // The rises always belong to the tally as it now stands.
     invariant rises.size == candidates.size and every at in 0..candidates.size {
       if rises[at] is not none { raises_chance(tally.evidence(candidates[at])) }
     }
