@@ -3,7 +3,6 @@
 // Sampling every Nth visit would miss anything with the same rhythm, and tossing a coin at every
 // visit would be slow. A countdown that's drawn from the geometric distribution picks the same
 // visits as the coin would, and a visit that isn't sampled costs only a decrement and a test.
-import hint
 import random
 import ./machine { Crash }
 import ./program { Outcome, SiteId }
@@ -43,7 +42,6 @@ pub inline fn Sampler.visit(edit self, site: SiteId, outcome: Outcome) {
 }
 
 fn Sampler.sample(edit self, site: SiteId, outcome: Outcome) {
-  hint.no_inline()
   edit meter = @meters[site]
   if meter.counts == [0; 3] { @sampled.push(site) }
   meter.counts[outcome] += 1
