@@ -30,12 +30,30 @@ even:
   if i < 20 goto top
 END
 
+expect_no_suspect() {
+  "$PROGRAM" "$@" > out
+  if ! tail -n 1 out | grep -q '^[1-9][0-9,]* unexplained'; then
+    echo "$*: expected only unexplained failures, but got: $(cat out)"
+    exit 1
+  fi
+}
+
 for name in longer inside; do
   for sampling in '--budget 50' '--budget 3' '--one-in 1' '--one-in 100'; do
-    "$PROGRAM" $name --runs 300000 $sampling > out
-    if ! tail -n 1 out | grep -q '^[1-9][0-9,]* unexplained'; then
-      echo "$name $sampling: expected only unexplained failures, but got: $(cat out)"
-      exit 1
-    fi
+    expect_no_suspect $name --runs 300000 $sampling
   done
+done
+
+# Each of these 40 branches is taken at the first record of one run in 30, and never after it.
+# Failing runs read 2 records and passing runs 100, so that's a larger share of their visits.
+awk 'BEGIN {
+  print "fn main()\nbig = input 2\nn = big * 98\nn = n + 2"
+  for (j = 0; j < 40; j++) print "h" j " = input 30\nh" j " = 0 - h" j
+  print "top:"
+  for (j = 0; j < 40; j++) print "if i == h" j " goto past" j "\npast" j ":"
+  print "i = i + 1\nif i < n goto top\ncheck big == 1"
+}' > header
+
+for seed in 2 5 6; do
+  expect_no_suspect header --runs 3000 --one-in 1 --seed $seed
 done
