@@ -16,7 +16,8 @@
    to the total.
 2. A condition that a run didn't sample is unknown. That run counts neither for it nor against it,
    and its failure is never assigned to it.
-3. No condition is blamed merely because failing runs reach its code, or reach it more often.
+3. No condition is blamed merely because failing runs reach its code, or go round its loop more or
+   less often.
 4. Each suspect is the condition that most raises the chance of failure in the runs that earlier
    suspects left, so a common bug doesn't hide a rare one.
 5. Sampling never changes what a run does, and a report holds only what really happened in its run.
@@ -24,8 +25,9 @@
 7. The same program, options and seed give the same answer.
 
 ## Other rules
-- A condition is blamed only if it's true in a larger share of failing runs' samples than of passing
-  runs', by enough that about 1 round in 100, at most, blames any innocent condition by luck.
+- A condition is blamed only if it's seen true in more of the failing runs than of the passing ones,
+  and in a larger share of their samples, each by enough that about 1 round in 100, at most, blames
+  any innocent condition by luck.
 - Its rise also has to be a whole percentage point, or a tenth of the chance that it starts from.
 - A tie goes to the earlier line, and then to the narrower condition, such as `< 0` before `<= 0`.
 - A suspect lists up to three runners-up, from different sites: the best conditions that lost their

@@ -65,20 +65,30 @@ fn Split.chance_of_failure(self, deviations: F64) -> F64 {
   (failed + square / 2.0 + deviations * spread) / (runs + square)
 }
 
-// Returns how strongly the failing runs' samples favor the condition over the passing runs', as the
-// logarithm of a likelihood ratio (half of a G-test's statistic), or 0 if they don't.
+// Returns how hard it is to put the condition's showing in failing runs down to luck.
 //
-// This compares shares, and not runs in which it held. If failing runs go round a loop more often,
-// they get more chances to see any condition in it true, but its share of their samples is the
-// same.
+// It has to have held in more of them, and in a larger share of their samples. If failing runs go
+// round a loop more often, they get more chances to see any condition in it true, but its share is
+// the same. If they go round less often, what's true once in a run has a larger share, but holds in
+// as many runs.
 fn Evidence.surprise(self) -> F64 {
-  in_failed = F64(@share.failed) / F64(whole_share)
-  in_passed = F64(@share.passed) / F64(whole_share)
-  overall = (in_failed + in_passed) / F64(@seen.total())
-  if in_failed <= overall * F64(@seen.failed) { return 0.0 }
+  // Of a condition and its opposite, only one can have the larger share. So the count of runs has
+  // half as many candidates to guard against.
+  in_more_runs = excess(@held, 1, @seen) + F64(2).ln()
+  min(in_more_runs, excess(@share, whole_share, @seen))
+}
 
-  divergence(in_failed, F64(@seen.failed), overall)
-    + divergence(in_passed, F64(@seen.passed), overall)
+// Returns how strongly the hits favor the failing runs over the passing ones, as the logarithm of a
+// likelihood ratio (half of a G-test's statistic), or 0 if they don't. A whole hit counts as
+// `unit`.
+fn excess(hits: Split, unit: Int, runs: Split) -> F64 {
+  in_failed = F64(hits.failed) / F64(unit)
+  in_passed = F64(hits.passed) / F64(unit)
+  overall = (in_failed + in_passed) / F64(runs.total())
+  if in_failed <= overall * F64(runs.failed) { return 0.0 }
+
+  divergence(in_failed, F64(runs.failed), overall)
+    + divergence(in_passed, F64(runs.passed), overall)
 }
 
 fn divergence(hits: F64, runs: F64, chance: F64) -> F64 {
