@@ -82,3 +82,47 @@ test "luck blames an innocent branch in about 1 round in 100 at most, however th
 
   expect false_alarms <= 2
 }
+
+// How often the loop is sampled in a run that passes.
+type Visits = Int where 1 <= it <= 1 << 32
+
+// What the loop does after a bad record that fails its run.
+type Ending = finishes | stops_at_once | takes_ten_times_as_long
+
+// Another bug, which no condition shows.
+type Background = quiet | fails_some | hangs_some
+
+data Loop {
+  visits: Visits,
+  varies: Bool,
+  ending: Ending,
+  always_fails: Bool,
+  background: Background,
+}
+
+test "a clear cause is found, however long its loop" (shape: Loop, seed: u32) {
+  var rng = random.new(seed), reports = List<Report>(), caused = 0
+  for _ in 0..2000 {
+    var visits = if shape.varies {
+      rng.between(shape.visits, 4 * shape.visits)
+    } else {
+      shape.visits
+    }
+
+    is_bad = rng.chance(0.1)
+    var failed = is_bad and (shape.always_fails or rng.chance(0.7))
+    if failed and shape.ending == :stops_at_once { visits = rng.between(1, visits) }
+    if failed and shape.ending == :takes_ten_times_as_long { visits *= 10 }
+    if not failed and shape.background != :quiet and rng.chance(0.01) {
+      failed = true
+      if shape.background == :hangs_some { visits *= 10_000 }
+    }
+
+    caused += Int(failed and is_bad)
+    reports.push(looped(failed, visits, [Int(is_bad)]))
+  }
+
+  suspects = diagnose_loop(1, reports).suspects
+  expect suspects.map(suspect => (suspect.condition.text, suspect.failures.size))
+    == [("a is true", caused)]
+}
