@@ -16,11 +16,20 @@ pub data Split { failed: Size = 0, passed: Size = 0 }
 
 pub fn Split.total(self) -> Int { @failed + @passed }
 
+pub fn Split.add(edit self, other: Split) {
+  @failed += other.failed
+  @passed += other.passed
+}
+
+// The runs that took the same number of samples at a condition's site.
+pub data Group { samples: Size, seen: Split, held: Split }
+
 // What's known about one condition. Runs that didn't sample its site are in none of these.
 pub data Evidence {
-  seen: Split,   // the runs that sampled its site
-  held: Split,   // those of them in which it was true at least once
+  seen: Split,  // the runs that sampled its site
+  held: Split,  // those of them in which it was true at least once
   share: Split,  // the sum, over those runs, of the part of each run's samples in which it was true
+  groups: List<Group>,  // `seen` and `held` again, by the runs' number of samples, fewest first
 } where held.failed <= seen.failed and held.passed <= seen.passed
 
 // Whether runs fail more often when the condition is true than when its site is merely seen.

@@ -1,10 +1,9 @@
 // The evidence from runs that each took one sample, given as (failed, passed).
 fn sampled_once(when_true: (Size, Size), when_false: (Size, Size)) -> Evidence {
-  Evidence {
-    seen: Split { failed: when_true.0 + when_false.0, passed: when_true.1 + when_false.1 },
-    held: Split { failed: when_true.0, passed: when_true.1 },
-    share: Split { failed: when_true.0 * whole_share, passed: when_true.1 * whole_share },
-  }
+  seen = Split { failed: when_true.0 + when_false.0, passed: when_true.1 + when_false.1 }
+  held = Split { failed: when_true.0, passed: when_true.1 }
+  share = Split { failed: when_true.0 * whole_share, passed: when_true.1 * whole_share }
+  Evidence { seen, held, share, groups: [Group { samples: 1, seen, held }] }
 }
 
 fn points(evidence: Evidence) -> F64 { 100.0 * F64(evidence.rise(100) else 0) / F64(certainty) }
@@ -53,5 +52,9 @@ test "more chances to be seen true in failing runs earn no blame" {
     seen: Split { failed: 1000, passed: 9000 },
     held: Split { failed: 995, passed: 900 },
     share: Split { failed: 100 * whole_share, passed: 900 * whole_share },
+    groups: [
+      Group { samples: 1, seen: Split { passed: 9000 }, held: Split { passed: 900 } },
+      Group { samples: 50, seen: Split { failed: 1000 }, held: Split { failed: 995 } },
+    ],
   }.rise(100) is none
 }

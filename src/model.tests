@@ -1,5 +1,5 @@
 // A slow, plain account of the evidence, which works on every sample and never on a packed report.
-import ./evidence { Evidence, Split }
+import ./evidence { Evidence, Group, Split }
 import ./machine { Crash }
 import ./program { Outcome, Outcomes }
 import ./report { Report, Sighting }
@@ -43,5 +43,10 @@ pub fn plain_evidence(runs: [Run], site: Int, outcomes: Outcomes) -> Evidence {
     seen: split(known, _ => 1),
     held: split(known, run => Int(run.found_true(site, outcomes))),
     share: split(known, run => run.share(site, outcomes)),
+    groups: Set.of(known.map(run => run.samples[site].size)).keys().sorted().map(samples => {
+      alike = known.filter(run => run.samples[site].size == samples)
+      held = split(alike, run => Int(run.found_true(site, outcomes)))
+      Group { samples, seen: split(alike, _ => 1), held }
+    }),
   }
 }

@@ -26,5 +26,6 @@ test "a run that didn't sample a site is no evidence about it" {
     seen: Split { failed: 1 },
     held: Split { failed: 1 },
     share: Split { failed: whole_share / 2 },
+    groups: [Group { samples: 2, seen: Split { failed: 1 }, held: Split { failed: 1 } }],
   }
 }
