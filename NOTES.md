@@ -23,11 +23,15 @@
 5. Sampling never changes what a run does, and a report holds only what really happened in its run.
 6. Sampling is fair: each visit to a site has the same chance, whatever the rhythm of the program.
 7. The same program, options and seed give the same answer.
+8. A clear cause is found, however long the loop that it's in.
+9. About 1 round in 100, at most, blames any innocent condition by luck. That includes one that's
+   the same at every visit of a run.
 
 ## Other rules
-- A condition is blamed only if it's seen true in more of the failing runs than of the passing ones,
-  and in a larger share of their samples, each by enough that about 1 round in 100, at most, blames
-  any innocent condition by luck.
+- A condition passes the test of luck if it's seen true in more of the failing runs than of the
+  passing ones, and extra samples in the failing runs can't explain that. Either it's true in a larger
+  share of their samples too, or its lead in runs is more than their extra samples could give it,
+  among all runs or among those with fewer samples than some power of two.
 - Its rise also has to be a whole percentage point, or a tenth of the chance that it starts from.
 - A tie goes to the earlier line, and then to the narrower condition, such as `< 0` before `<= 0`.
 - A suspect lists up to three runners-up, from different sites: the best conditions that lost their

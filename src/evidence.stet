@@ -76,28 +76,75 @@ fn Split.chance_of_failure(self, deviations: F64) -> F64 {
 
 // Returns how hard it is to put the condition's showing in failing runs down to luck.
 //
-// It has to have held in more of them, and in a larger share of their samples. If failing runs go
-// round a loop more often, they get more chances to see any condition in it true, but its share is
-// the same. If they go round less often, what's true once in a run has a larger share, but holds in
-// as many runs.
+// It has to have held in more of them, and not just because they went round a loop more often and
+// got more chances. Either of two things rules that out: a larger share of their samples, or a lead
+// in runs that's too great for the extra chances. A share alone isn't enough, since a shorter loop
+// gives a larger one to what's true once in a run.
 fn Evidence.surprise(self) -> F64 {
   // Of a condition and its opposite, only one can have the larger share. So the count of runs has
   // half as many candidates to guard against.
   in_more_runs = excess(@held, 1, @seen) + F64(2).ln()
-  min(in_more_runs, excess(@share, whole_share, @seen))
+  min(in_more_runs, max(excess(@share, whole_share, @seen), excess_over_chances(@groups)))
 }
 
-// Returns how strongly the hits favor the failing runs over the passing ones, as the logarithm of a
-// likelihood ratio (half of a G-test's statistic), or 0 if they don't. A whole hit counts as
-// `unit`.
-fn excess(hits: Split, unit: Int, runs: Split) -> F64 {
-  in_failed = F64(hits.failed) / F64(unit)
-  in_passed = F64(hits.passed) / F64(unit)
-  overall = (in_failed + in_passed) / F64(runs.total())
-  if in_failed <= overall * F64(runs.failed) { return 0.0 }
+// Compares the runs in which it held, allowing for the failing runs' extra chances. A run counts in
+// full here, however few of its samples found the condition true.
+//
+// A few very long runs, such as another bug's hangs, would need an allowance that hides any cause.
+// So it tries the runs with under 2 samples, under 4, under 8 and so on, and pays for each try.
+fn excess_over_chances(groups: [Group]) -> F64 {
+  var seen = Split {}, held = Split {}, best = 0.0, tries = 0
+  for at, group in groups {
+    seen.add(group.seen)
+    held.add(group.held)
+    next = groups.get(at + 1)
+    if next?.samples.bit_width() == group.samples.bit_width() { continue }
+    if seen.failed == 0 or seen.passed == 0 { continue }
+    best = max(best, excess(held, 1, seen, extra_chances(groups[..at + 1], seen)))
+    tries += 1
+  }
 
-  divergence(in_failed, F64(runs.failed), overall)
-    + divergence(in_passed, F64(runs.passed), overall)
+  best - F64(max(tries, 1)).ln()
+}
+
+// Returns how many times as often an innocent condition could hold in the failing runs as in the
+// passing ones, from their numbers of samples alone. `seen` is the sum of the groups.
+//
+// Each further sample adds no more to a run's chance of seeing it true than the one before did,
+// whether it's true at random, in bursts or for a whole run. So at worst that chance grows in step
+// with the samples up to some limit, and then stops. This finds the limit that most favors the
+// failing runs.
+fn extra_chances(groups: [Group], seen: Split) -> F64 {
+  var in_failed = 0.0, in_passed = 0.0  // an average run's samples, up to the limit
+  var limit = 0, longer = seen, most = 1.0
+  for group in groups {
+    step = F64(group.samples - limit)
+    in_failed += step * (F64(longer.failed) / F64(seen.failed))
+    in_passed += step * (F64(longer.passed) / F64(seen.passed))
+    most = max(most, in_failed / in_passed)
+    limit = group.samples
+    longer.failed -= group.seen.failed
+    longer.passed -= group.seen.passed
+  }
+
+  most
+}
+
+// Returns how strongly the hits show that a failing run is more than `allowance` times as likely to
+// have one as a passing run. That's the logarithm of a likelihood ratio (half of a G-test's
+// statistic), or 0 if they don't. A whole hit counts as `unit`.
+fn excess(hits: Split, unit: Int, runs: Split, allowance: F64 = 1.0) -> F64 {
+  (failed, passed) = (F64(runs.failed), F64(runs.passed))
+  (in_failed, in_passed) = (F64(hits.failed) / F64(unit), F64(hits.passed) / F64(unit))
+  if in_failed * passed <= allowance * in_passed * failed { return 0.0 }
+
+  // The passing runs' likeliest chance, if the failing runs' is just `allowance` times that, is a
+  // quadratic's smaller root (Miettinen and Nurminen, 1985). This form of it doesn't cancel.
+  (left, right) = (allowance * (failed + in_passed), passed + in_failed)
+  misses = (failed - in_failed) * (passed - in_passed)
+  root = ((left - right).powi(2) + 4.0 * allowance * misses).sqrt()
+  chance = 2.0 * (in_failed + in_passed) / (left + right + root)
+  divergence(in_failed, failed, allowance * chance) + divergence(in_passed, passed, chance)
 }
 
 fn divergence(hits: F64, runs: F64, chance: F64) -> F64 {

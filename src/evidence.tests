@@ -58,3 +58,46 @@ test "more chances to be seen true in failing runs earn no blame" {
     ],
   }.rise(100) is none
 }
+
+// The runs at each number of samples, given as (samples, failed, passed).
+fn chances(runs: [(Size, Size, Size)]) -> F64 {
+  groups = runs.map(((samples, failed, passed)) => {
+    Group { samples, seen: Split { failed, passed }, held: Split {} }
+  })
+
+  extra_chances(groups, Split { failed: runs.sum(run => run.1), passed: runs.sum(run => run.2) })
+}
+
+test "only longer runs count as extra chances" {
+  expect chances([(10, 0, 90), (1000, 10, 0)]) == 100.0
+  expect chances([(10, 10, 0), (1000, 0, 90)]) == 1.0
+  expect chances([(10, 1, 9), (1000, 3, 27)]) == 1.0
+
+  // The passing runs have more samples on average, but an average of only 1.99 of the first 100.
+  expect chances([(1, 0, 99), (100, 10, 0), (1_000_000, 0, 1)]).is_near(100.0 / 1.99, 1e-9)
+}
+
+test "an excess over an allowance is the least that any chance could make it" (
+  failed: (u8, u8),
+  passed: (u8, u8),
+  extra: u8,
+) {
+  hits = Split { failed: failed.0, passed: passed.0 }
+  runs = Split { failed: hits.failed + failed.1 + 1, passed: hits.passed + passed.1 + 1 }
+  allowance = 1.0 + F64(extra) / 8.0
+  found = excess(hits, 1, runs, allowance)
+  if F64(hits.failed * runs.passed) <= allowance * F64(hits.passed * runs.failed) {
+    expect found == 0.0
+    return
+  }
+
+  var least = F64.infinity()
+  for step in 1..10_000 {
+    chance = F64(step) / 10_000.0
+    in_failed = divergence(F64(hits.failed), F64(runs.failed), chance)
+    least =
+      min(least, in_failed + divergence(F64(hits.passed), F64(runs.passed), chance / allowance))
+  }
+
+  expect least - 0.01 < found < least + 1e-9
+}

@@ -83,8 +83,11 @@ test "luck blames an innocent branch in about 1 round in 100 at most, however th
   expect false_alarms <= 2
 }
 
+// No run can be longer, since --max-steps can't be.
+const max_visits = 4_294_967_295
+
 // How often the loop is sampled in a run that passes.
-type Visits = Int where 1 <= it <= 1 << 32
+type Visits = Int where 1 <= it <= max_visits
 
 // What the loop does after a bad record that fails its run.
 type Ending = finishes | stops_at_once | takes_ten_times_as_long
@@ -119,7 +122,7 @@ test "a clear cause is found, however long its loop" (shape: Loop, seed: u32) {
     }
 
     caused += Int(failed and is_bad)
-    reports.push(looped(failed, visits, [Int(is_bad)]))
+    reports.push(looped(failed, min(visits, max_visits), [Int(is_bad)]))
   }
 
   suspects = diagnose_loop(1, reports).suspects
