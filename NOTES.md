@@ -1,15 +1,11 @@
 # Notes
 
 ## Open questions
-- SPEC.md says to set aside the failures that a suspect explains, and is silent on the passing runs
-  in which it was seen true. They are set aside too. If they stayed, the suspect's opposite would be
-  true in all the remaining failures but in only some passes, and would be blamed for the next bug.
-- SPEC.md ranks by how much a condition raises the chance of failure. That has to be estimated, and
-  the ranking uses the low end of the estimate, so that 5 failures in 5 runs don't outrank 990 in
-  1,000.
-- A crash inside a very short, sparsely sampled loop can be put down to "the loop goes on", since the
-  failing runs never see it end. The samples can't tell that from a real cause, so it's allowed if
-  the rise is large enough (see below).
+- Should a sparsely sampled loop's own branch ever be blamed for the loop's length? If failing runs
+  go round far less often, "the loop ends" can be, and if far more often, "the loop goes on". That
+  strains rule 3, but it isn't luck: among the runs that sampled the branch, the rise is real. It
+  only vanishes if the runs that didn't sample it are counted, which rule 2 forbids. So it's allowed,
+  like the crash in a short loop, and README.md gives the limit.
 
 ## Rules that must always hold
 1. Every failure is counted once: those assigned to the suspects and those left unexplained add up
@@ -32,7 +28,11 @@
   passing ones, and extra samples in the failing runs can't explain that. Either it's true in a larger
   share of their samples too, or its lead in runs is more than their extra samples could give it,
   among all runs or among those with fewer samples than some power of two.
-- Its rise also has to be a whole percentage point, or a tenth of the chance that it starts from.
+- To be blamed, its rise also has to be a whole percentage point, or a tenth of the chance that it
+  starts from.
+- Ranking uses the low end of the estimated rise, so 5 failures in 5 runs don't outrank 990 in 1,000.
+- The passing runs in which a suspect was seen true are set aside with its failures. Otherwise its
+  opposite would be blamed for the next bug.
 - A tie goes to the earlier line, and then to the narrower condition, such as `< 0` before `<= 0`.
 - A suspect lists up to three runners-up, from different sites: the best conditions that lost their
   blame when its runs were set aside.

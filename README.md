@@ -37,13 +37,23 @@ and 150 MB.
    are sampled rarely and quiet sites often.
 2. **Score.** A condition's rise is the chance of failure in runs where it was seen true, less that in
    runs where its site was sampled at all. The ranking uses the low end of that estimate, and drops
-   rises that could be luck.
+   rises that could be luck, or could come from failing runs going round a loop more often. A
+   condition that's true at just one visit of a long loop still counts in full.
 3. **Set aside.** The best condition becomes a suspect, the runs in which it was seen true are set
    aside, and the rest are scored again, until no condition deserves blame.
 
 The ranking never looks at where a run crashed, so the crash lines are a second opinion. A suspect
 predicts a bug, and needn't be its cause. With very sparse sampling, as with `--one-in 100`, most
 failures never sample their suspect and stay unexplained, and one bug can get several suspects.
+
+Loops have three limits:
+- A crash in a short, sparsely sampled loop may be put down to "the loop goes on", since the failing
+  runs never see it end.
+- A branch that tests a loop's counter may be blamed when failing runs go round far more or less
+  often. For the branch that ends the loop, that takes sampling so sparse that some runs miss it, and
+  `--one-in 1` clears it.
+- If failing runs go round a loop 100 times as often, it takes about 100 passing runs to match one
+  of them. So a rare cause that makes its own loop far longer may need more `--runs`.
 
 ## The machine
 A program has one instruction on each line, and starts at `fn main()`. Put spaces around operators.
@@ -80,7 +90,10 @@ so does the stack.
   model on generated runs. The statistics and the printed summary are tested on worked examples.
 - That the countdowns are fair, keep to the budget and change no run, and that a seed gives the same
   answer on one core as on many.
-- That a condition isn't blamed because failing runs go round its loop more often.
+- That a clear cause is found in a loop of any length, on drawn reports and on example programs.
+- That luck blames an innocent condition in about 1 round in 100 at most, even if failing runs go
+  round its loop more or less often. That's counted for conditions that are true at random, for a
+  whole run, in bursts, periodically and once in a run.
 - The assembler and the machine, and that the built program finds the bugs planted in the shop and in
   a program with 50 of them.
 
