@@ -81,7 +81,7 @@ fn rises_of(candidates: [Condition], tally: Tally) -> List<Int?> {
     if result[at] is not none { raises_chance(tally.evidence(candidates[at])) }
   }
 
-  candidates.map(condition => tally.evidence(condition).rise(candidates.size))
+  parallel.map(candidates, condition => tally.evidence(condition).rise(candidates.size))
 }
 
 // Returns the best of the conditions that lost their blame when the suspect's runs were set aside,
