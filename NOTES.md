@@ -1,11 +1,14 @@
 # Notes
 
 ## Open questions
-- Should a sparsely sampled loop's own branch ever be blamed for the loop's length? If failing runs
-  go round far less often, "the loop ends" can be, and if far more often, "the loop goes on". That
-  strains rule 3, but it isn't luck: among the runs that sampled the branch, the rise is real. It
-  only vanishes if the runs that didn't sample it are counted, which rule 2 forbids. So it's allowed,
-  like the crash in a short loop, and README.md gives the limit.
+- May a branch on a loop's counter be blamed for the loop's length, when sampling is so sparse that
+  short runs miss it? Today it can be, even with the default options, which falls short of rule 3.
+  README.md gives the limit.
+  - If failing runs go round 10 times and passing runs 1,000, "the loop ends" is blamed. Among the
+    runs that sampled the branch, that rise is real. Counting the other runs against it would clear
+    it, but rule 2 forbids that. The shop's empty orders get their runner-up in this way.
+  - If failing runs go round far more often, "the loop goes on" can be blamed, just as for the crash
+    in a short loop, which is allowed.
 
 ## Rules that must always hold
 1. Every failure is counted once: those assigned to the suspects and those left unexplained add up

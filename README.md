@@ -50,8 +50,8 @@ Loops have three limits:
 - A crash in a short, sparsely sampled loop may be put down to "the loop goes on", since the failing
   runs never see it end.
 - A branch that tests a loop's counter may be blamed when failing runs go round far more or less
-  often. For the branch that ends the loop, that takes sampling so sparse that some runs miss it, and
-  `--one-in 1` clears it.
+  often. For the branch that ends the loop, that takes sampling so sparse that some runs miss it,
+  which the default budget can give, and `--one-in 1` clears it.
 - If failing runs go round a loop 100 times as often, it takes about 100 passing runs to match one
   of them. So a rare cause that makes its own loop far longer may need more `--runs`.
 
@@ -93,7 +93,7 @@ so does the stack.
 - That a clear cause is found in a loop of any length, on drawn reports and on example programs.
 - That luck blames an innocent condition in about 1 round in 100 at most, even if failing runs go
   round its loop more or less often. That's counted for conditions that are true at random, for a
-  whole run, in bursts, periodically and once in a run.
+  whole run, in bursts, periodically and once in a run, on drawn runs that all sampled the site.
 - The assembler and the machine, and that the built program finds the bugs planted in the shop and in
   a program with 50 of them.
 
