@@ -1,12 +1,15 @@
 # Notes
 
 ## Open questions
-- May a branch on a loop's counter be blamed for the loop's length, when sampling is so sparse that
-  short runs miss it? Today it can be, even with the default options, which falls short of rule 3.
-  README.md gives the limit.
+- May a condition in a loop be blamed for the loop's length, when sampling is so sparse that short
+  runs miss its site? Today it can be, even with the default options, which falls short of rules 3
+  and 9. README.md gives the limit.
   - If failing runs go round 10 times and passing runs 1,000, "the loop ends" is blamed. Among the
     runs that sampled the branch, that rise is real. Counting the other runs against it would clear
     it, but rule 2 forbids that. The shop's empty orders get their runner-up in this way.
+  - The same goes for any branch or returned sign that's true just once in a run, such as at a
+    header, though it tests no counter. With 2 rounds against 100, one that's true in a tenth of all
+    runs is blamed more often than not.
   - If failing runs go round far more often, "the loop goes on" can be blamed, just as for the crash
     in a short loop, which is allowed.
 

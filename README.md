@@ -46,12 +46,14 @@ The ranking never looks at where a run crashed, so the crash lines are a second 
 predicts a bug, and needn't be its cause. With very sparse sampling, as with `--one-in 100`, most
 failures never sample their suspect and stay unexplained, and one bug can get several suspects.
 
-Loops have three limits:
+Loops have four limits:
 - A crash in a short, sparsely sampled loop may be put down to "the loop goes on", since the failing
   runs never see it end.
 - A branch that tests a loop's counter may be blamed when failing runs go round far more or less
   often. For the branch that ends the loop, that takes sampling so sparse that some runs miss it,
   which the default budget can give, and `--one-in 1` clears it.
+- In the same way, an innocent branch or sign that's true just once in a run, such as at a header,
+  may be blamed if failing runs go round far less often. `--one-in 1` clears that too.
 - If failing runs go round a loop 100 times as often, it takes about 100 passing runs to match one
   of them. So a rare cause that makes its own loop far longer may need more `--runs`.
 
@@ -90,10 +92,13 @@ so does the stack.
   model on generated runs. The statistics and the printed summary are tested on worked examples.
 - That the countdowns are fair, keep to the budget and change no run, and that a seed gives the same
   answer on one core as on many.
-- That a clear cause is found in a loop of any length, on drawn reports and on example programs.
+- That a clear cause is found in a loop of any length, on drawn reports and on example programs, and
+  that three are found in turn, as branches or signs, with one visit in 10 sampled.
 - That luck blames an innocent condition in about 1 round in 100 at most, even if failing runs go
   round its loop more or less often. That's counted for conditions that are true at random, for a
-  whole run, in bursts, periodically and once in a run, on drawn runs that all sampled the site.
+  whole run, in bursts, periodically and once in a run. It's counted for branches and for signs, with
+  full and sparse sampling, and in the round after a real suspect. It holds in all of those but one,
+  which is the once-in-a-run limit above.
 - The assembler and the machine, and that the built program finds the bugs planted in the shop and in
   a program with 50 of them.
 

@@ -1,9 +1,10 @@
 // Tries the test of luck on whole rounds of drawn runs, whose loops go round in many ways.
 import random
 import ./machine { Crash }
-import ./program { Site }
+import ./program { Outcomes, Relation, Site, SiteKind }
 import ./ranking { Diagnosis, diagnose }
 import ./report { Report, Sighting }
+import ./sampler { Period }
 
 // Each of the loop's branches was sampled `visits` times, and `taken` says how often it was taken.
 fn looped(failed: Bool, visits: Int, taken: [Int]) -> Report {
@@ -83,6 +84,104 @@ test "luck blames an innocent branch in about 1 round in 100 at most, however th
   expect false_alarms <= 2
 }
 
+fn sites_of(kinds: [SiteKind]) -> List<Site> {
+  kinds.map(kind => Site { kind, line: 1, function: "f", text: "a" })
+}
+
+// `counts` has each site's samples, which may be none at all.
+fn report_of(failed: Bool, counts: [[Size; 3]]) -> Report {
+  var sightings = List<Sighting>()
+  for site, seen in counts {
+    if seen != [0; 3] { sightings.push(Sighting { site: u32(site), counts: seen }) }
+  }
+
+  Report(if failed { Crash { fault: :failed_check, line: 1 } } else { none }, sightings)
+}
+
+// Returns the samples of an innocent site. A branch is taken by the habit, and a value is zero by
+// the habit, and positive by another draw of it.
+fn Habit.sample(
+  self,
+  kind: SiteKind,
+  visits: Int,
+  period: Period,
+  edit rng: random.Rng,
+) -> [Size; 3] {
+  first = @draw(visits, edit rng)
+  second = if kind == :returned { min(@draw(visits, edit rng), visits - first) } else { 0 }
+  var counts: [Size; 3] = [visits - first - second, first, second]
+  if period == 1 { return counts }
+  for edit count in counts { count = in_bursts(1, 1.0 / F64(period), count, edit rng) }
+  counts
+}
+
+const mixed_kinds: List<SiteKind> = [:returned, :branch, :returned, :branch, :returned, :branch]
+
+// Counts how many of 200 first rounds blame a site, when the sites have these periods.
+fn false_alarms(habit: Habit, lengths: Lengths, periods: [Period; 6]) -> Int {
+  var rng = random.new(2), alarms = 0
+  for _ in 0..200 {
+    reports = List.filled_by(1000, _ => {
+      failed = rng.chance(0.4)
+      visits = lengths.draw(failed, edit rng)
+      report_of(
+        failed,
+        List.filled_by(6, site => habit.sample(mixed_kinds[site], visits, periods[site], edit rng)),
+      )
+    })
+
+    alarms += Int(not diagnose(sites_of(mixed_kinds), reports).suspects.is_empty())
+  }
+
+  alarms
+}
+
+test "luck blames an innocent sign as seldom as a branch" {
+  set_time_limit(120s)
+  expect false_alarms(each(Habit.all), each(Lengths.all), [1; 6]) <= 2
+}
+
+test "sparse sampling adds no false alarms, but for the open question in NOTES.md" {
+  set_time_limit(120s)
+  habit = each(Habit.all)
+  lengths = each(Lengths.all)
+  alarms = false_alarms(habit, lengths, [3, 3, 10, 10, 100, 100])
+  if habit == :once and lengths == :failing_shorter {
+    // This falls short of rules 3 and 9. Most short runs miss the site, and those that sample it
+    // are the likelier to have caught its one special visit. If that's ever mended, take this case
+    // out, along with the limit in README.md.
+    expect alarms > 100
+  } else {
+    expect alarms <= 2
+  }
+}
+
+test "luck blames no more in the round after a real suspect" {
+  set_time_limit(120s)
+  habit = each(Habit.all)
+  lengths = each(Lengths.all)
+  var rng = random.new(3), alarms = 0
+  for _ in 0..200 {
+    reports = List.filled_by(1000, _ => {
+      // A negative value at the first site fails the run, but only half of the runs sample it. So
+      // some of its failures are still there in the next round, as are its other two signs.
+      sign = rng.below(3)
+      failed = sign == 0 or rng.chance(0.2)
+      var counts: List<[Size; 3]> = [[0; 3]]
+      counts[0][sign] = rng.below(2)
+      visits = lengths.draw(failed, edit rng)
+      for kind in mixed_kinds[1..] { counts.push(habit.sample(kind, visits, 1, edit rng)) }
+      report_of(failed, counts)
+    })
+
+    suspects = diagnose(sites_of(mixed_kinds), reports).suspects
+    expect (suspects[0].condition.site, suspects[0].condition.text) == (0, "a returns < 0")
+    alarms += Int(suspects.size > 1)
+  }
+
+  expect alarms <= 2
+}
+
 // No run can be longer, since --max-steps can't be.
 const max_visits = 4_294_967_295
 
@@ -128,4 +227,42 @@ test "a clear cause is found, however long its loop" (shape: Loop, seed: u32) {
   suspects = diagnose_loop(1, reports).suspects
   expect suspects.map(suspect => (suspect.condition.text, suspect.failures.size))
     == [("a is true", caused)]
+}
+
+// Each of three bugs has a site of this kind, and a visit with one of these outcomes sets it off.
+const causes: List<(SiteKind, Outcomes)> = [(SiteKind.branch, u8(0b01)), (:branch, 0b10)]
+  + Relation.all.map(relation => (SiteKind.returned, relation.signs))
+
+test "three clear causes are found in turn, as branches or signs, even if sampling is sparse" {
+  (kind, bad) = each(causes)
+  period = each(1, 10)
+  visits = each(1, 30, 1_000_000)
+  possible = if kind == :branch { [0, 1][..] } else { [0, 1, 2][..] }
+  harmful = possible.filter(outcome => (bad >> outcome) & 1 == 1)
+  harmless = possible.filter(outcome => (bad >> outcome) & 1 == 0)
+
+  var rng = random.new(4), reports = List<Report>(), missed = List<Size>()
+  for run in 0..10_000 {
+    var failed = false, is_caught = false
+    counts = [0.2, 0.08, 0.03].map(chance => {
+      is_bad = rng.chance(chance)
+      var seen: [Size; 3] = [0; 3]
+      seen[harmless[rng.below(harmless.size)]] = (visits - Int(is_bad) + rng.below(period)) / period
+      if is_bad and rng.below(period) == 0 {
+        seen[harmful[rng.below(harmful.size)]] = 1
+        is_caught = true
+      }
+
+      failed = failed or is_bad
+      seen
+    })
+
+    if failed and not is_caught { missed.push(run) }
+    reports.push(report_of(failed, counts))
+  }
+
+  // A cause of two signs may be named a sign at a time, but nothing harmless is blamed with it.
+  diagnosis = diagnose(sites_of([kind; 3]), reports)
+  expect diagnosis.suspects.all(suspect => suspect.condition.outcomes & ~bad == 0)
+  expect diagnosis.unexplained == missed
 }
