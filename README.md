@@ -86,9 +86,10 @@ so does the stack.
 - By its counts, every suspect fails more often when it's true than when its site is merely sampled. A
   condition gets no blame if it's true in every run that sampled it, or if only failing runs did.
 - The function that picks a suspect returns the greatest of the rises that it's given.
+- Both ways of reading a report give back just the samples that were packed into it.
 
 ## What's only tested
-- Packing and reading reports, the counts, and the choice of suspect in each round, against a plain
+- The counts, and the choice of suspect in each round, against a plain
   model on generated runs. The statistics and the printed summary are tested on worked examples.
 - That the countdowns are fair, keep to the budget and change no run, and that a seed gives the same
   answer on one core as on many.

@@ -8,8 +8,13 @@ pub data Condition { site: SiteId, outcomes: Outcomes, text: Text }
 // What one run's samples say about a condition. It's `seen_true` if any of them found it true.
 pub type Knowledge = unknown | seen_false | seen_true
 
+pub spec fn Condition.is_seen_true(self, report: Report) -> Bool {
+  report.content_at(@site) is some(sighting) and sighting.shows(@outcomes)
+}
+
 pub fn Condition.in_run(self, report: Report) -> Knowledge {
-  claim (result == :unknown) == (report.sighting_at(@site) is none)
+  claim (result == :unknown) == (report.content_at(@site) is none)
+  claim (result == :seen_true) == @is_seen_true(report)
 
   sighting = report.sighting_at(@site) else return :unknown
   if sighting.outcomes() & @outcomes != 0 { :seen_true } else { :seen_false }
