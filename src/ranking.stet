@@ -3,12 +3,10 @@
 import parallel
 import ./conditions { Condition }
 import ./evidence { Evidence, raises_chance }
+import ./pool { Pool, Run, explained_by, is_failure, left_by, runs_left_by, saw_true }
 import ./program { Site }
 import ./report { Report }
 import ./tally { Tally }
-
-// A position in the list of reports.
-pub type Run = Size
 
 // The evidence is from the runs that earlier suspects left.
 pub data Suspect {
@@ -26,12 +24,8 @@ const max_runners_up = 3
 
 pub data Diagnosis { suspects: List<Suspect>, unexplained: List<Run> }
 
-spec fn is_failure(reports: [Report], run: Int) -> Bool {
-  0 <= run < reports.size and reports[run].crash is not none
-}
-
-spec fn saw_true(reports: [Report], run: Int, condition: Condition) -> Bool {
-  0 <= run < reports.size and condition.in_run(reports[run]) == :seen_true
+pub spec fn blamed(suspects: [Suspect]) -> List<Condition> {
+  suspects.map(suspect => suspect.condition)
 }
 
 // Returns the position of the greatest rise, and the first of them if there's a tie.
@@ -57,22 +51,6 @@ fn strongest(rises: [Int?]) -> Size? {
   }
 
   best?.0
-}
-
-// Removes and returns the runs in which the condition was seen true.
-fn set_aside(edit runs: List<Run>, reports: [Report], condition: Condition) -> List<Run> {
-  claim result == (old runs).filter(run => saw_true(reports, run, condition))
-  claim runs == (old runs).filter(run => not saw_true(reports, run, condition))
-  claim is_permutation(result + runs, old runs)
-
-  known = parallel.map(runs, run => condition.in_run(reports[run]))
-  var aside = List<Run>(), left = List<Run>()
-  for at, run in runs {
-    if known[at] == :seen_true { aside.push(run) } else { left.push(run) }
-  }
-
-  runs = left
-  aside
 }
 
 fn rises_of(candidates: [Condition], tally: Tally) -> List<Int?> {
@@ -124,48 +102,44 @@ pub fn diagnose(sites: [Site], reports: [Report]) -> Diagnosis {
     every run in suspect.failures { saw_true(reports, run, suspect.condition) }
   }
 
-  claim every suspect in result.suspects { raises_chance(suspect.evidence) }
-
-  var failing = List<Run>(), passing = List<Run>()
-  for run, report in reports {
-    invariant every other: Int {
-      failing.count(each => each == other) == Int(other < run and is_failure(reports, other))
-    }
-
-    if report.failed() { failing.push(run) } else { passing.push(run) }
+  // It goes to the first suspect that it found true, and is only unexplained if it found none.
+  claim every round, suspect in result.suspects {
+    suspect.failures == explained_by(suspect.condition, blamed(result.suspects)[..round], reports)
   }
 
+  claim result.unexplained == runs_left_by(blamed(result.suspects), reports, true)
+
+  claim every suspect in result.suspects { raises_chance(suspect.evidence) }
+
   candidates = conditions.list(sites)
-  var tally = Tally.of(sites.size, reports), suspects = List<Suspect>()
-  var rises = rises_of(candidates, tally)
+  var pool = Pool(sites.size, reports), suspects = List<Suspect>()
+  var rises = rises_of(candidates, pool.tally)
   loop {
     invariant every run: Int {
       suspects.sum(suspect => suspect.failures.count(each => each == run))
-          + failing.count(each => each == run)
+          + pool.failing.count(each => each == run)
         == Int(is_failure(reports, run))
+    }
+
+    invariant pool.reports == reports and pool.blamed == blamed(suspects)
+    invariant every round, suspect in suspects {
+      suspect.failures == explained_by(suspect.condition, pool.blamed[..round], reports)
     }
 
     // The rises always belong to the tally as it now stands.
     invariant rises.size == candidates.size and every at in 0..candidates.size {
-      if rises[at] is not none { raises_chance(tally.evidence(candidates[at])) }
+      if rises[at] is not none { raises_chance(pool.tally.evidence(candidates[at])) }
     }
 
     best = strongest(rises) else break
     rise = rises[best] else panic("the strongest has a rise")
     condition = candidates[best]
-    evidence = tally.evidence(condition)
-
-    // The passing runs go too. If they stayed, the condition's opposite would be true in every
-    // failure that's left but in only some passes, and would be blamed for the next bug.
-    failures = set_aside(edit failing, reports, condition)
-    passes = set_aside(edit passing, reports, condition)
-    for run in failures { tally.remove(reports[run]) }
-    for run in passes { tally.remove(reports[run]) }
-
-    before = replace(edit rises, rises_of(candidates, tally))
+    evidence = pool.tally.evidence(condition)
+    failures = pool.set_aside(condition)
+    before = replace(edit rises, rises_of(candidates, pool.tally))
     runners_up = runners_up_to(condition, candidates, before, rises)
     suspects.push(Suspect { condition, evidence, rise, failures, runners_up })
   }
 
-  Diagnosis { suspects, unexplained: failing }
+  Diagnosis { suspects, unexplained: pool.failing }
 }

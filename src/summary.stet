@@ -2,8 +2,9 @@
 import ./conditions { Condition }
 import ./evidence { Split, certainty }
 import ./machine { Crash }
+import ./pool { Run }
 import ./program { Site }
-import ./ranking { Diagnosis, Run, Suspect }
+import ./ranking { Diagnosis, Suspect }
 import ./report { Report }
 import ./simulation { Simulation }
 
