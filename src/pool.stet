@@ -1,7 +1,8 @@
 // The runs that no suspect has taken yet, and their tally.
 import parallel
 import ./conditions { Condition }
-import ./counting { Figure }
+import ./counting { Figure, is_evidence_of }
+import ./evidence { Evidence }
 import ./report { Report }
 import ./tally { Tally }
 
@@ -51,7 +52,7 @@ pub type Pool {
   pub readonly blamed: ProofOnly<List<Condition>>,
   pub readonly failing: List<Run>,
   passing: List<Run>,
-  pub readonly tally: Tally,
+  tally: Tally,
 }
   claim @failing == runs_left_by(@blamed, @reports, true)
   claim @passing == runs_left_by(@blamed, @reports, false)
@@ -71,6 +72,14 @@ pub fn Pool.new(site_count: Size, reports: [Report]) -> Pool {
 
   prove left_by([], reports) == reports
   Pool { reports, blamed: proof_only([]), failing, passing, tally: Tally.of(site_count, reports) }
+}
+
+pub spec fn Pool.left(self) -> List<Report> { left_by(@blamed, @reports) }
+
+pub fn Pool.evidence(self, condition: Condition) -> Evidence {
+  claim is_evidence_of(result, @left(), condition)
+
+  @tally.evidence(condition)
 }
 
 // Takes out the runs in which the condition was seen true, and returns those that failed.

@@ -2,11 +2,11 @@
 // was seen true, and looks again.
 import parallel
 import ./conditions { Condition }
+import ./counting { is_evidence_of }
 import ./evidence { Evidence, raises_chance }
 import ./pool { Pool, Run, explained_by, is_failure, left_by, runs_left_by, saw_true }
 import ./program { Site }
 import ./report { Report }
-import ./tally { Tally }
 
 // The evidence is from the runs that earlier suspects left.
 pub data Suspect {
@@ -26,6 +26,31 @@ pub data Diagnosis { suspects: List<Suspect>, unexplained: List<Run> }
 
 pub spec fn blamed(suspects: [Suspect]) -> List<Condition> {
   suspects.map(suspect => suspect.condition)
+}
+
+// Whether a fresh count of the reports gives the condition this rise, as one of so many candidates.
+spec fn has_rise(condition: Condition, rise: Int?, candidates: Size, reports: [Report]) -> Bool {
+  opaque
+  every evidence: Evidence {
+    if is_evidence_of(evidence, reports, condition) { evidence.rise(candidates) == rise }
+  }
+}
+
+// Whether the suspect is a candidate with the rise that it's said to have, no candidate has a
+// greater one, and none before it has as great a one.
+spec fn is_best(suspect: Suspect, candidates: [Condition], reports: [Report]) -> Bool {
+  opaque
+  candidates.has(suspect.condition)
+    and has_rise(suspect.condition, suspect.rise, candidates.size, reports)
+    and every at, other in candidates {
+      every evidence: Evidence {
+        if is_evidence_of(evidence, reports, other)
+            and evidence.rise(candidates.size) is some(rise) {
+          rise < suspect.rise
+            or (rise == suspect.rise and candidates[..at + 1].has(suspect.condition))
+        }
+      }
+    }
 }
 
 // Returns the position of the greatest rise, and the first of them if there's a tie.
@@ -53,13 +78,26 @@ fn strongest(rises: [Int?]) -> Size? {
   best?.0
 }
 
-fn rises_of(candidates: [Condition], tally: Tally) -> List<Int?> {
-  claim result.size == candidates.size
-  claim every at in 0..candidates.size {
-    if result[at] is not none { raises_chance(tally.evidence(candidates[at])) }
+fn rise_of(pool: Pool, condition: Condition, candidates: Size) -> Int? {
+  claim has_rise(condition, result, candidates, pool.left())
+
+  evidence = pool.evidence(condition)
+  prove every other: Evidence {
+    if is_evidence_of(other, pool.left(), condition) { other == evidence }
+  } by {
+    counting.is_the_only_evidence(other, evidence, pool.left(), condition)
   }
 
-  parallel.map(candidates, condition => tally.evidence(condition).rise(candidates.size))
+  evidence.rise(candidates)
+}
+
+fn rises_of(candidates: [Condition], pool: Pool) -> List<Int?> {
+  claim result.size == candidates.size
+  claim every at, condition in candidates {
+    has_rise(condition, result[at], candidates.size, pool.left())
+  }
+
+  parallel.map(candidates, condition => rise_of(pool, condition, candidates.size))
 }
 
 // Returns the best of the conditions that lost their blame when the suspect's runs were set aside,
@@ -109,11 +147,35 @@ pub fn diagnose(sites: [Site], reports: [Report]) -> Diagnosis {
 
   claim result.unexplained == runs_left_by(blamed(result.suspects), reports, true)
 
+  // A suspect's counts are those of the runs that earlier suspects left, and by those counts it
+  // raises the chance of failure.
+  claim every round, suspect in result.suspects {
+    is_evidence_of(
+      suspect.evidence,
+      left_by(blamed(result.suspects)[..round], reports),
+      suspect.condition,
+    )
+  }
+
   claim every suspect in result.suspects { raises_chance(suspect.evidence) }
+
+  // Each is the best of its round, and the search only ends when no condition deserves blame.
+  claim every round, suspect in result.suspects {
+    is_best(suspect, conditions.list(sites), left_by(blamed(result.suspects)[..round], reports))
+  }
+
+  claim every condition in conditions.list(sites) {
+    has_rise(
+      condition,
+      none,
+      conditions.list(sites).size,
+      left_by(blamed(result.suspects), reports),
+    )
+  }
 
   candidates = conditions.list(sites)
   var pool = Pool(sites.size, reports), suspects = List<Suspect>()
-  var rises = rises_of(candidates, pool.tally)
+  var rises = rises_of(candidates, pool)
   loop {
     invariant every run: Int {
       suspects.sum(suspect => suspect.failures.count(each => each == run))
@@ -126,17 +188,25 @@ pub fn diagnose(sites: [Site], reports: [Report]) -> Diagnosis {
       suspect.failures == explained_by(suspect.condition, pool.blamed[..round], reports)
     }
 
-    // The rises always belong to the tally as it now stands.
-    invariant rises.size == candidates.size and every at in 0..candidates.size {
-      if rises[at] is not none { raises_chance(pool.tally.evidence(candidates[at])) }
+    invariant every round, suspect in suspects {
+      is_evidence_of(suspect.evidence, left_by(pool.blamed[..round], reports), suspect.condition)
+    }
+
+    invariant every round, suspect in suspects {
+      is_best(suspect, candidates, left_by(pool.blamed[..round], reports))
+    }
+
+    // The rises always belong to the runs that are now left.
+    invariant rises.size == candidates.size and every at, condition in candidates {
+      has_rise(condition, rises[at], candidates.size, pool.left())
     }
 
     best = strongest(rises) else break
     rise = rises[best] else panic("the strongest has a rise")
     condition = candidates[best]
-    evidence = pool.tally.evidence(condition)
+    evidence = pool.evidence(condition)
     failures = pool.set_aside(condition)
-    before = replace(edit rises, rises_of(candidates, pool.tally))
+    before = replace(edit rises, rises_of(candidates, pool))
     runners_up = runners_up_to(condition, candidates, before, rises)
     suspects.push(Suspect { condition, evidence, rise, failures, runners_up })
   }
