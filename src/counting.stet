@@ -76,6 +76,19 @@ pub spec fn is_evidence_of(evidence: Evidence, reports: [Report], condition: Con
     }
 }
 
+// `seen` and `held` are just numbers of runs.
+pub proof fn counts_runs(evidence: Evidence, reports: [Report], condition: Condition) {
+  require is_evidence_of(evidence, reports, condition)
+  claim evidence.seen.failed
+    == reports.count(report => condition.is_sampled(report) and report.crash is not none)
+  claim evidence.seen.passed
+    == reports.count(report => condition.is_sampled(report) and report.crash is none)
+  claim evidence.held.failed
+    == reports.count(report => condition.is_seen_true(report) and report.crash is not none)
+  claim evidence.held.passed
+    == reports.count(report => condition.is_seen_true(report) and report.crash is none)
+}
+
 // The reports settle every number, so a claim about some evidence of theirs is about the only one.
 pub proof fn is_the_only_evidence(
   a: Evidence,

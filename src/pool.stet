@@ -178,3 +178,18 @@ proof fn one_more_blamed(blamed: [Condition], next: Condition, reports: [Report]
         .filter(run => not saw_true(reports, run, next))
   }
 }
+
+pub proof fn explained_are_counted(condition: Condition, earlier: [Condition], reports: [Report]) {
+  claim explained_by(condition, earlier, reports).size == left_by(earlier, reports)
+    .count(report => condition.is_seen_true(report) and report.crash is not none)
+
+  prove every n in 0..reports.size + 1 {
+    range_list(0, n)
+        .count(run => is_left(reports, run, earlier, true) and saw_true(reports, run, condition))
+      == reports[..n].count(
+        report => saw_none(report, earlier)
+          and condition.is_seen_true(report)
+          and report.crash is not none
+      )
+  }
+}

@@ -4,7 +4,9 @@ import parallel
 import ./conditions { Condition }
 import ./counting { is_evidence_of }
 import ./evidence { Evidence, raises_chance }
-import ./pool { Pool, Run, explained_by, is_failure, left_by, runs_left_by, saw_true }
+import ./pool {
+  Pool, Run, explained_are_counted, explained_by, is_failure, left_by, runs_left_by, saw_true,
+}
 import ./program { Site }
 import ./report { Report }
 
@@ -51,6 +53,29 @@ spec fn is_best(suspect: Suspect, candidates: [Condition], reports: [Report]) ->
         }
       }
     }
+}
+
+// Whether the runs that saw it true fail more often than all those that sampled its site. This asks
+// the reports themselves, with no tally or statistics in between.
+spec fn fails_more_when_true(condition: Condition, reports: [Report]) -> Bool {
+  opaque
+  sampled = reports.filter(report => condition.is_sampled(report))
+  held = reports.filter(report => condition.is_seen_true(report))
+  held.count(report => report.crash is not none) * sampled.size
+    > sampled.count(report => report.crash is not none) * held.size
+}
+
+proof fn rise_is_real(evidence: Evidence, condition: Condition, reports: [Report]) {
+  require is_evidence_of(evidence, reports, condition), raises_chance(evidence)
+  claim fails_more_when_true(condition, reports)
+
+  counting.counts_runs(evidence, reports, condition)
+  sampled = reports.filter(report => condition.is_sampled(report))
+  held = reports.filter(report => condition.is_seen_true(report))
+  prove sampled.size == evidence.seen.failed + evidence.seen.passed
+  prove held.size == evidence.held.failed + evidence.held.passed
+  prove sampled.count(report => report.crash is not none) == evidence.seen.failed
+  prove held.count(report => report.crash is not none) == evidence.held.failed
 }
 
 // Returns the position of the greatest rise, and the first of them if there's a tie.
@@ -159,6 +184,16 @@ pub fn diagnose(sites: [Site], reports: [Report]) -> Diagnosis {
 
   claim every suspect in result.suspects { raises_chance(suspect.evidence) }
 
+  // Nothing is blamed for being reached, and each suspect explains just the failures it's judged
+  // on.
+  claim every round, suspect in result.suspects {
+    fails_more_when_true(suspect.condition, left_by(blamed(result.suspects)[..round], reports))
+  }
+
+  claim every suspect in result.suspects {
+    suspect.failures.size == suspect.evidence.held.failed > 0
+  }
+
   // Each is the best of its round, and the search only ends when no condition deserves blame.
   claim every round, suspect in result.suspects {
     is_best(suspect, conditions.list(sites), left_by(blamed(result.suspects)[..round], reports))
@@ -196,6 +231,10 @@ pub fn diagnose(sites: [Site], reports: [Report]) -> Diagnosis {
       is_best(suspect, candidates, left_by(pool.blamed[..round], reports))
     }
 
+    invariant every round, suspect in suspects {
+      fails_more_when_true(suspect.condition, left_by(pool.blamed[..round], reports))
+    }
+
     // The rises always belong to the runs that are now left.
     invariant rises.size == candidates.size and every at, condition in candidates {
       has_rise(condition, rises[at], candidates.size, pool.left())
@@ -205,7 +244,11 @@ pub fn diagnose(sites: [Site], reports: [Report]) -> Diagnosis {
     rise = rises[best] else panic("the strongest has a rise")
     condition = candidates[best]
     evidence = pool.evidence(condition)
+    proof rise_is_real(evidence, condition, pool.left())
+    proof counting.counts_runs(evidence, pool.left(), condition)
+    proof explained_are_counted(condition, pool.blamed, reports)
     failures = pool.set_aside(condition)
+    prove failures.size == evidence.held.failed > 0
     before = replace(edit rises, rises_of(candidates, pool))
     runners_up = runners_up_to(condition, candidates, before, rises)
     suspects.push(Suspect { condition, evidence, rise, failures, runners_up })
