@@ -8,7 +8,14 @@ import ./ranking { Diagnosis, Suspect }
 import ./report { Report }
 import ./simulation { Simulation }
 
+// A number and its noun, as in "1 run" or "1,200 runs".
+spec fn spelled(count: Int, noun: [u8]) -> List<u8> {
+  decimal_with_commas(count) + " ".bytes + noun + if count == 1 { [] } else { "s".bytes }
+}
+
 fn counted(count: Int, noun: Str) -> Text {
+  claim result.bytes == spelled(count, noun.bytes)
+
   "{count.with_commas()} {noun}{if count == 1 { "" } else { "s" }}"
 }
 
@@ -34,7 +41,20 @@ fn failure_rate(runs: Split) -> Text {
   "{share}% ({runs.failed.with_commas()} of {counted(runs.total(), "run")})"
 }
 
+spec fn first_line(reports: [Report]) -> List<u8> {
+  passed = reports.count(report => report.crash is none)
+  failed = reports.count(report => report.crash is not none)
+  spelled(passed + failed, "run".bytes)
+    + ": ".bytes
+    + decimal_with_commas(passed)
+    + " passed and ".bytes
+    + decimal_with_commas(failed)
+    + " failed.\n".bytes
+}
+
 fn overview(sites: [Site], simulation: Simulation) -> Text {
+  claim result.bytes.starts_with(first_line(simulation.reports))
+
   runs = simulation.reports.size
   failed = simulation.reports.count(report => report.failed())
   bytes = simulation.reports.sum(report => report.packed_size())
@@ -43,15 +63,41 @@ fn overview(sites: [Site], simulation: Simulation) -> Text {
     + " to {counted(sites.size, "site")}, in {(F64(bytes) / F64(runs)).to_fixed(1)} bytes a run.\n"
 }
 
-// Lists how these runs crashed, commonest first. The ranking never looks at that, so it's a second
-// opinion on whether a suspect stands for one bug.
-fn add_crashes(edit out: Text, reports: [Report], failures: [Run]) {
+// Counts these runs by how they crashed, commonest first.
+fn count_crashes(reports: [Report], failures: [Run]) -> List<MapEntry<Crash, Int>> {
+  claim result.sum(entry => entry.value) == failures.size
+  claim every entry in result {
+    entry.value == failures.count(run => reports.get(run)?.crash == entry.key) > 0
+  }
+
+  claim every i in 0..result.size {
+    every j in i + 1..result.size { result[i].key != result[j].key }
+  }
+
   var counts = Map<Crash, Int>()
-  for run in failures {
+  for at, run in failures {
+    invariant counts.values().sum() == at
+    invariant every crash: Crash {
+      (counts.get(crash) else 0) == failures[..at].count(each => reports.get(each)?.crash == crash)
+    }
+
+    invariant every _, count in counts { count > 0 }
+
     counts.increment(reports[run].crash else panic("it's a failure"))
   }
 
-  for entry in counts.entry_list().sorted_by(entry => (-entry.value, entry.key.line)) {
+  counts.entry_list().sorted_by(entry => (-entry.value, entry.key.line))
+}
+
+// Lists how these runs crashed. The ranking never looks at that, so it's a second opinion on
+// whether a suspect stands for one bug.
+fn add_crashes(edit out: Text, reports: [Report], failures: [Run]) {
+  claim out.bytes
+    == old out.bytes + count_crashes(reports, failures).flat_map(entry => {
+      "   {entry.value.with_commas().pad_start(9)}  {ending(entry.key)}\n".bytes
+    })
+
+  for entry in count_crashes(reports, failures) {
     out.add("   {entry.value.with_commas().pad_start(9)}  {ending(entry.key)}\n")
   }
 }
@@ -70,11 +116,43 @@ fn add_suspect(edit out: Text, sites: [Site], reports: [Report], suspect: Suspec
   }
 }
 
+// The total here is the sum of the numbers before it, where the code counts the failing reports.
+spec fn last_line(diagnosis: Diagnosis) -> List<u8> {
+  total = diagnosis.suspects.sum(suspect => suspect.failures.size) + diagnosis.unexplained.size
+  "\n".bytes
+    + diagnosis.suspects.flat_map(
+      suspect => decimal_with_commas(suspect.failures.size) + " + ".bytes
+    )
+    + decimal_with_commas(diagnosis.unexplained.size)
+    + " unexplained = ".bytes
+    + spelled(total, "failure".bytes)
+    + "\n".bytes
+}
+
+spec fn adds_up(diagnosis: Diagnosis, reports: [Report]) -> Bool {
+  diagnosis.suspects.sum(suspect => suspect.failures.size) + diagnosis.unexplained.size
+    == reports.count(report => report.crash is not none)
+}
+
+fn totals(reports: [Report], diagnosis: Diagnosis) -> Text {
+  proved require adds_up(diagnosis, reports)
+  claim result.bytes == last_line(diagnosis)
+
+  var out = "\n"
+  for suspect in diagnosis.suspects { out.add("{suspect.failures.size.with_commas()} + ") }
+  total = reports.count(report => report.failed())
+  out.add("{diagnosis.unexplained.size.with_commas()} unexplained = {counted(total, "failure")}\n")
+  out
+}
+
 pub fn describe(sites: [Site], simulation: Simulation, diagnosis: Diagnosis) -> Text {
   require simulation.reports.size > 0
+  proved require adds_up(diagnosis, simulation.reports)
+  claim result.bytes.starts_with(first_line(simulation.reports))
+  claim result.bytes.ends_with(last_line(diagnosis))
 
   reports = simulation.reports
-  var out = overview(sites, simulation)
+  var out = ""
   if diagnosis.suspects.size > 1 {
     out.add("Each suspect is judged on the runs in which none above it was seen true.\n")
   }
@@ -90,9 +168,5 @@ pub fn describe(sites: [Site], simulation: Simulation, diagnosis: Diagnosis) -> 
     add_crashes(edit out, reports, unexplained)
   }
 
-  out.add("\n")
-  for suspect in diagnosis.suspects { out.add("{suspect.failures.size.with_commas()} + ") }
-  total = reports.count(report => report.failed())
-  out.add("{unexplained.size.with_commas()} unexplained = {counted(total, "failure")}\n")
-  out
+  overview(sites, simulation) + out + totals(reports, diagnosis)
 }

@@ -1,0 +1,86 @@
+import ./machine { Fault }
+import ./model
+import ./program { Outcome }
+
+const three_sites: List<Site> = [
+  Site { kind: :branch, line: 1, function: "main", text: "a" },
+  Site { kind: :branch, line: 2, function: "main", text: "b" },
+  Site { kind: :returned, line: 3, function: "main", text: "f()" },
+]
+
+// With only two lines, different runs often crash alike.
+type Line = Int where 1 <= it <= 2
+type Copies = Int where 1 <= it <= 400
+
+data Failures { fault: Fault, line: Line, samples: [List<Outcome>; 3], copies: Copies }
+type Bugs = List<Failures> where it.size <= 6
+
+fn number(word: Str) -> Int {
+  word.replace(",", "").to_int() else panic("'{word}' isn't a number")
+}
+
+// Reads the crash lines that follow the heading, and checks them against these runs.
+fn expect_crashes(paragraph: Str, heading: Str, runs: [Failures]) {
+  (_, some(rest)) = paragraph.cut_text(heading) else panic("no '{heading}' in '{paragraph}'")
+  lines = rest.cut_text("   Also predicted by:").0.lines()
+  expect number(lines[0].cut(' ').0) == runs.sum(each => each.copies)
+
+  var expected = Map<Text, Int>()
+  for each in runs {
+    expected.get_or_insert("{each.fault.description} at line {each.line}", 0) += each.copies
+  }
+
+  var printed = List<(Text, Int)>()
+  for line in lines[1..] {
+    (count, some(crash)) = line.trim().cut_text("  ") else panic("'{line}' isn't a crash line")
+    printed.push((crash, number(count)))
+  }
+
+  expect printed.size == expected.size and Map.of_pairs(printed) == expected
+  expect printed.map(((_, count)) => -count).is_sorted()
+}
+
+test "the printed numbers are those of the runs that each heading is about" (bugs: Bugs) {
+  var reports = List.filled(500, model.Run { failed: false, samples: [[0], [0], [2]] }.report())
+  for bug in bugs {
+    sightings = model.Run { failed: true, samples: bug.samples }.report().sightings()
+    reports.grow_by(bug.copies, Report(Crash { fault: bug.fault, line: bug.line }, sightings))
+  }
+
+  diagnosis = ranking.diagnose(three_sites, reports)
+  text = describe(three_sites, Simulation { reports }, diagnosis)
+  paragraphs = text.split_text("\n\n").list()
+
+  var left = copy bugs[..], parts = ""
+  for round, suspect in diagnosis.suspects {
+    Condition { site, outcomes, .. } = suspect.condition
+    paragraph = paragraphs[round + 1]
+    expect paragraph.starts_with(
+      "{round + 1}. {suspect.condition.text} (line {site + 1}, in main)\n"
+    )
+
+    // The passing runs are never set aside here, since a suspect can't be true in all of them.
+    held = left.filter(
+      bug => model.Run { failed: true, samples: bug.samples }.found_true(site, outcomes)
+    )
+    explained = held.sum(bug => bug.copies).with_commas()
+    sampled = left.filter(bug => not bug.samples[site].is_empty()).sum(bug => bug.copies)
+    expect paragraph.contains(
+      "({sampled.with_commas()} of {(sampled + 500).with_commas()} runs) where it was sampled\n"
+    )
+    expect paragraph.contains("to 100.0% ({explained} of {explained} run")
+    expect_crashes(paragraph, "   Explains ", held)
+    parts.add("{explained} + ")
+    left.retain(bug => not held.has(bug))
+  }
+
+  expect paragraphs.size == diagnosis.suspects.size + 2 + Int(not left.is_empty())
+  if not left.is_empty() {
+    expect_crashes(paragraphs[paragraphs.size - 2], "No suspect was seen true in ", left)
+  }
+
+  unexplained = left.sum(bug => bug.copies).with_commas()
+  total = bugs.sum(bug => bug.copies).with_commas()
+  expect text.contains(" runs: 500 passed and {total} failed.\n")
+  expect text.contains("\n{parts}{unexplained} unexplained = {total} failure")
+}
