@@ -8,7 +8,7 @@
 // A site that wasn't sampled takes no space, and most others take two or three bytes.
 import leb128
 import ./machine { Crash }
-import ./program { Outcomes, SiteId }
+import ./program { Outcome, Outcomes, SiteId }
 
 // How many of a run's samples at one site showed each outcome.
 pub data Sighting { site: SiteId, counts: [Size; 3] } where counts[0] + counts[1] + counts[2] > 0
@@ -44,6 +44,11 @@ pub spec fn is_by_site(sightings: [Sighting]) -> Bool {
 // What the run sampled at the site, if anything.
 pub spec fn Report.content_at(self, site: Int) -> Sighting? {
   @contents.first_where(sighting => sighting.site == site)
+}
+
+// How many of the run's samples at the site showed the outcome.
+pub spec fn Report.count(self, site: Int, outcome: Outcome) -> Int {
+  if @content_at(site) is some(sighting) { sighting.counts[outcome] } else { 0 }
 }
 
 spec fn count_bytes(count: Int) -> List<u8> {

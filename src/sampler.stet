@@ -22,6 +22,15 @@ pub type Sampler {
   scratch: List<Sighting> = [],
   pub readonly samples: Int = 0,  // in all runs so far
 }
+  claim every site in @sampled { site < @meters.size }
+  claim every site in 0..@meters.size {
+    @sampled.count(each => each == site) == Int(@meters[site].counts != [0; 3])
+  }
+
+// How many of this run's samples at the site have shown the outcome so far.
+pub spec fn Sampler.count(self, site: Int, outcome: Outcome) -> Int {
+  if 0 <= site < @meters.size { @meters[site].counts[outcome] } else { 0 }
+}
 
 fn draw_skips(edit rng: random.Rng, scale: F64) -> Size {
   if scale == 0.0 { return 0 }
@@ -31,12 +40,25 @@ fn draw_skips(edit rng: random.Rng, scale: F64) -> Size {
 }
 
 pub fn Sampler.new(periods: [Period], take rng: random.Rng) -> Sampler {
+  claim every site: SiteId {
+    every outcome: Outcome { result.count(site, outcome) == 0 }
+  }
+
   meters = periods.map(period => Meter { scale: 1.0 / (-1.0 / F64(period)).log1p() })
   skips = meters.map(meter => draw_skips(edit rng, meter.scale))
   Sampler { rng, skips, meters }
 }
 
 pub inline fn Sampler.visit(edit self, site: SiteId, outcome: Outcome) {
+  // A visit is counted once or not at all, and only as what it was.
+  claim 0 <= @samples - old @samples <= 1
+  claim every other: SiteId {
+    every seen: Outcome {
+      @count(other, seen) - (old self).count(other, seen)
+        == if other == site and seen == outcome { @samples - old @samples } else { 0 }
+    }
+  }
+
   edit skips = @skips[site]
   if skips > 0 { skips -= 1 } else { @sample(site, outcome) }
 }
@@ -53,9 +75,31 @@ fn Sampler.sample(edit self, site: SiteId, outcome: Outcome) {
 // geometric countdown is distributed just as a new one is. So this only costs time for the sites
 // that were sampled.
 pub fn Sampler.finish_run(edit self, crash: Crash?) -> Report {
+  // The report has just this run's samples, and none of them is left for the next.
+  claim result.crash == crash
+  claim every site: SiteId {
+    every outcome: Outcome {
+      result.count(site, outcome) == (old self).count(site, outcome) and @count(site, outcome) == 0
+    }
+  }
+
   @sampled.sort()
   @scratch.clear()
-  for site in @sampled {
+  for at, site in @sampled {
+    invariant @meters.size == (old @meters).size and @scratch.size == at
+    invariant every i in 0..at {
+      @scratch[i].site == @sampled[i] and @scratch[i].counts == (old @meters)[@sampled[i]].counts
+    }
+
+    invariant every other in 0..@meters.size {
+      @meters[other].counts
+        == if @sampled[..at].any(each => each == other) {
+          [0; 3]
+        } else {
+          (old @meters)[other].counts
+        }
+    }
+
     @scratch.push(Sighting { site, counts: replace(edit @meters[site].counts, [0; 3]) })
   }
 
