@@ -28,6 +28,19 @@ test "a few unlucky runs aren't enough, and more candidates need more" {
   expect sampled_once((5, 0), (50, 950)).rise(1_000_000) is none
 }
 
+test "the chance of a false alarm, 1 in 100, is shared among the candidates" {
+  // The likelihood ratio is 2^20, which is 100 times 10,485.76.
+  expect sampled_once((10, 0), (0, 10)).rise(10_485) is not none
+  expect sampled_once((10, 0), (0, 10)).rise(10_486) is none
+}
+
+test "trying the shorter runs by themselves is paid for" {
+  short = Group { samples: 1, seen: Split { failed: 10, passed: 10 }, held: Split { failed: 10 } }
+  long = Group { samples: 2, seen: Split { failed: 5, passed: 5 }, held: Split {} }
+  expect excess_over_chances([short]).is_near(20.0 * F64(2).ln(), 1e-9)
+  expect excess_over_chances([short, long]).is_near(19.0 * F64(2).ln(), 1e-9)
+}
+
 test "990 failures in 1,000 runs outrank 5 in 5" {
   expect points(sampled_once((990, 10), (5, 99_000))) > points(sampled_once((5, 0), (990, 99_010)))
 }
@@ -36,6 +49,21 @@ test "a rise counts if it's a whole point, or a tenth of the chance it starts fr
   expect sampled_once((4750, 4750), (0, 500)).rise(100) is not none      // 47.5% to 50%
   expect sampled_once((100, 49_900), (0, 50_000)).rise(100) is not none  // 0.1% to 0.2%
   expect sampled_once((950, 8550), (0, 500)).rise(100) is none           // 9.5% to 10%
+}
+
+// It's true in half of 20 million runs, and fails this many in 10,000 of each half.
+fn halves(when_true: Size, when_false: Size) -> Evidence {
+  sampled_once(
+    (1000 * when_true, 1000 * (10_000 - when_true)),
+    (1000 * when_false, 1000 * (10_000 - when_false)),
+  )
+}
+
+test "a rise just over either limit counts, and one just under both doesn't" {
+  expect halves(5110, 4890).rise(100) is not none  // 50% to 51.1%
+  expect halves(5090, 4910).rise(100) is none      // 50% to 50.9%
+  expect halves(111, 89).rise(100) is not none     // 1% to 1.11%
+  expect halves(109, 91).rise(100) is none         // 1% to 1.09%
 }
 
 test "the rise is never more than the plain estimate" (a: u32, b: u32, c: u32, d: u32) {

@@ -61,6 +61,14 @@ test "busy sites get long periods, and quiet or unreached ones are always sample
   expect tuned_periods(program, Setup { runs: 100, seed: 1, max_steps: 9999 }, 3) == [1, 50, 1]
 }
 
+test "the pilot is the first 1,000 runs, however many follow" {
+  program = assembler.assemble("fn main()\nn = input 4000\ntop:\ni = i + 1\nif i < n goto top")
+  periods = [999, 1000, 5000].map(
+    runs => tuned_periods(program, Setup { runs, seed: 1, max_steps: 9999 }, 1)
+  )
+  expect periods[0] != periods[1] and periods[1] == periods[2]
+}
+
 test "a loop that's only busy when a run hangs is still sampled sparsely" {
   program = assembler.assemble("fn main()\nx = input 10\nwait:\nif x == 0 goto wait")
   setup = Setup { runs: 300, seed: 1, max_steps: 9999 }

@@ -84,3 +84,34 @@ test "the printed numbers are those of the runs that each heading is about" (bug
   expect text.contains(" runs: 500 passed and {total} failed.\n")
   expect text.contains("\n{parts}{unexplained} unexplained = {total} failure")
 }
+
+test "a suspect lists its three best runners-up, each with its own rise" {
+  sites =
+    List.filled_by(5, at => Site { kind: :branch, line: at + 1, function: "f", text: "b{at}" })
+
+  // Every branch is taken in the 1,000 failing runs, and in this many of the 9,000 passing ones.
+  in_passing = [3000, 1000, 0, 4000, 250]
+  reports = List.filled_by(10_000, run => {
+    crash: Crash? = if run >= 9000 { Crash { fault: :hang, line: 9 } } else { none }
+    Report(crash, List.filled_by(5, site => {
+      is_taken = run >= 9000 or run < in_passing[site]
+      report.Sighting { site: u32(site), counts: [Int(not is_taken), Int(is_taken), 0] }
+    }))
+  })
+
+  // From 10%, the plain rises are to 80%, 50% and 25%. The printed ones are a little more cautious.
+  expected = """
+       Explains 1,000 failures:
+           1,000  out of steps at line 9
+       Also predicted by:
+           +67.9  b4 is true (line 5, in f)
+           +38.2  b1 is true (line 2, in f)
+           +14.2  b0 is true (line 1, in f)
+
+    1,000 + 0 unexplained = 1,000 failures
+
+    """
+  text = describe(sites, Simulation { reports }, ranking.diagnose(sites, reports))
+  expect text.contains("\n1. b2 is true (line 3, in f)\n")
+  expect text.last_bytes(expected.size) == expected
+}
