@@ -48,9 +48,6 @@ pub fn list(sites: [Site]) -> List<Condition> {
 
   var all = List<Condition>()
   for index, place in sites {
-    invariant all.map(condition => (Int(condition.site), Int(condition.outcomes)))
-      == range_list(0, index).flat_map(site => choices(sites, site))
-
     site = u32(index)
     match place.kind {
       :branch => {

@@ -223,6 +223,7 @@ pub fn diagnose(sites: [Site], reports: [Report]) -> Diagnosis {
       suspect.failures == explained_by(suspect.condition, pool.blamed[..round], reports)
     }
 
+    // Each suspect so far was counted on the runs that were left in its round.
     invariant every round, suspect in suspects {
       is_evidence_of(suspect.evidence, left_by(pool.blamed[..round], reports), suspect.condition)
     }
@@ -231,6 +232,7 @@ pub fn diagnose(sites: [Site], reports: [Report]) -> Diagnosis {
       is_best(suspect, candidates, left_by(pool.blamed[..round], reports))
     }
 
+    // Those runs failed more often when it was true.
     invariant every round, suspect in suspects {
       fails_more_when_true(suspect.condition, left_by(pool.blamed[..round], reports))
     }

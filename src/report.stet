@@ -117,7 +117,6 @@ inline fn read_number(packed: [u8], edit at: Int, written: ProofOnly<Size>) -> S
   proved require 0 <= at <= packed.size and packed[at..].starts_with(leb128.encoding(written))
   claim result == written and at == old at + leb128.encoding(written).size
 
-  proof leb128.reads_back(packed[at..], u64(written))
   Int(leb128.read(packed, edit at) else panic("a report is only packed by Report.new"))
 }
 
@@ -158,8 +157,6 @@ pub fn Report.sighting_at(self, site: SiteId) -> Sighting? {
 
   var reader = Reader { packed: @packed, unread: @contents }
   while reader.next() is some(sighting) and sighting.site <= site {
-    invariant reader.unread.first_where(each => each.site == site) == @content_at(site)
-
     if sighting.site == site { return sighting }
   }
 

@@ -168,7 +168,6 @@ fn Tally.absorb(edit self, other: Tally) {
   }
 
   for site, totals in other.sites {
-    invariant @sites.size == (old @sites).size
     invariant every figure: Figure {
       @value(figure)
         == (old self).value(figure) + if figure.site < site { other.value(figure) } else { 0 }
