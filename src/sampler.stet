@@ -50,8 +50,15 @@ pub fn Sampler.new(periods: [Period], take rng: random.Rng) -> Sampler {
 }
 
 pub inline fn Sampler.visit(edit self, site: SiteId, outcome: Outcome) {
-  // A visit is counted once or not at all, and only as what it was.
-  claim 0 <= @samples - old @samples <= 1
+  // A visit is sampled just when its own site's countdown has run out, and no other one moves.
+  claim site < @skips.size == (old @skips).size
+    and @samples - old @samples == Int((old @skips)[site] == 0)
+  claim every other in 0..@skips.size {
+    (other == site and (old @skips)[site] == 0)
+      or @skips[other] == (old @skips)[other] - Int(other == site)
+  }
+
+  // A sample is counted once, and only as what it was.
   claim every other: SiteId {
     every seen: Outcome {
       @count(other, seen) - (old self).count(other, seen)
