@@ -79,18 +79,40 @@ below 1, a full stack, or after `--max-steps` instructions. The arrays have 65,5
 so does the stack.
 
 ## What's proved
-- Each failing run is assigned to exactly one suspect or left unexplained, no passing run is, and the
-  numbers add up to the total.
-- A failure is only assigned to a condition that its own report found true, and a run changes no count
-  at a site that its report doesn't have.
-- By its counts, every suspect fails more often when it's true than when its site is merely sampled. A
-  condition gets no blame if it's true in every run that sampled it, or if only failing runs did.
-- The function that picks a suspect returns the greatest of the rises that it's given.
+These hold for any reports, whenever the command gets as far as printing. The scoring that they speak
+of is the statistics in src/evidence.stet.
+
+**Samples**
+- A visit is sampled just when its site's countdown has run out, and is counted once, as the site and
+  outcome that the sampler was told. A run's report has just the samples taken since the last report.
 - Both ways of reading a report give back just the samples that were packed into it.
 
+**Blame**
+- In each round, every condition is scored on a true count of the runs in which no earlier suspect was
+  seen true. A run that didn't sample its site is in none of its counts.
+- Both directions of every branch, and all six signs of every kept value, are candidates. Each suspect
+  has the best score of its round, and a tie goes to the earlier site and then the narrower condition.
+  The search ends only when the scoring blames no candidate.
+- Among the reports of its round, those that saw a suspect true fail more often than all that sampled
+  its site. So a condition gets no blame if it's true in every run that sampled it, or if only failing
+  runs did.
+
+**Failures**
+- Each failing run goes to the first suspect that its own report saw true, and is unexplained just
+  when it saw none. No passing run is in either list, and every suspect explains a failure.
+- The summary's first line has the real numbers of passing and failing reports. Its last line has each
+  suspect's failures and the unexplained ones, and its total is their sum and the first line's number.
+- A list of crash lines has one line for each way that its runs crashed, with the right count, and
+  they add up to the number of those runs.
+
 ## What's only tested
-- The counts, and the choice of suspect in each round, against a plain
-  model on generated runs. The statistics and the printed summary are tested on worked examples.
+- The scoring. It's proved never to blame a condition that doesn't raise the chance of failure, but
+  not to blame one that does, nor that its estimate is right. Its limits are tested on worked examples.
+- The rest of the summary: that each list of crash lines stands under the right heading, and the
+  numbers in those headings, are read back from drawn summaries. The percentages, the conditions'
+  words and the runners-up are tested on worked examples.
+- That the machine tells the sampler what really happened, that each run ends with one report, and
+  that sites are numbered in order of line.
 - That the countdowns are fair, keep to the budget and change no run, and that a seed gives the same
   answer on one core as on many.
 - That a clear cause is found in a loop of any length, on drawn reports and on example programs, and
@@ -103,4 +125,5 @@ so does the stack.
 - The assembler and the machine, and that the built program finds the bugs planted in the shop and in
   a program with 50 of them.
 
-Indexes and sums that the compiler couldn't prove safe are checked at run time.
+It isn't proved that the command ends, or that it never panics. Indexes and sums that the compiler
+couldn't prove safe are checked at run time.
