@@ -110,7 +110,7 @@ of is the statistics in src/evidence.stet.
   not to blame one that does, nor that its estimate is right. Its limits are tested on worked examples.
 - The rest of the summary: that each list of crash lines stands under the right heading, and the
   numbers in those headings, are read back from drawn summaries. The percentages, the conditions'
-  words and the runners-up are tested on worked examples.
+  words and the runners-up are tested on worked examples, as is that the command prints it all.
 - That the machine tells the sampler what really happened, that each run ends with one report, and
   that sites are numbered in order of line.
 - That the countdowns are fair, keep to the budget and change no run, and that a seed gives the same
