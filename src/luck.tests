@@ -141,19 +141,9 @@ test "luck blames an innocent sign as seldom as a branch" {
   expect false_alarms(each(Habit.all), each(Lengths.all), [1; 6]) <= 2
 }
 
-test "sparse sampling adds no false alarms, but for the open question in NOTES.md" {
+test "sparse sampling adds no false alarms" {
   set_time_limit(120s)
-  habit = each(Habit.all)
-  lengths = each(Lengths.all)
-  alarms = false_alarms(habit, lengths, [3, 3, 10, 10, 100, 100])
-  if habit == :once and lengths == :failing_shorter {
-    // This falls short of rules 3 and 9. Most short runs miss the site, and those that sample it
-    // are the likelier to have caught its one special visit. If that's ever mended, take this case
-    // out, along with the limit in README.md.
-    expect alarms > 100
-  } else {
-    expect alarms <= 2
-  }
+  expect false_alarms(each(Habit.all), each(Lengths.all), [3, 3, 10, 10, 100, 100]) <= 2
 }
 
 test "luck blames no more in the round after a real suspect" {
@@ -265,4 +255,87 @@ test "three clear causes are found in turn, as branches or signs, even if sampli
   diagnosis = diagnose(sites_of([kind; 3]), reports)
   expect diagnosis.suspects.all(suspect => suspect.condition.outcomes & ~bad == 0)
   expect diagnosis.unexplained == missed
+}
+
+// Returns the samples of a site that gave outcome 1 at its `special` visits, and 0 at the others.
+fn sample_visits(special: Int, others: Int, period: Period, edit rng: random.Rng) -> [Size; 3] {
+  chance = 1.0 / F64(period)
+  [in_bursts(1, chance, others, edit rng), in_bursts(1, chance, special, edit rng), 0]
+}
+
+// How many of a file's records a failing run reads.
+type Exit = at_first | within_ten | anywhere | at_first_or_last
+
+fn Exit.draw(self, records: Int, edit rng: random.Rng) -> Int {
+  match self {
+    :at_first => 1
+    :within_ten => rng.between(1, 10)
+    :anywhere => rng.between(1, records)
+    :at_first_or_last => if rng.chance(0.5) { 1 } else { records }
+  }
+}
+
+fn one_of<T: Copy>(choices: [T], edit rng: random.Rng) -> T { choices[rng.below(choices.size)] }
+
+test "a title isn't blamed because failing runs leave its loop early" {
+  set_time_limit(120s)
+  exit = each(Exit.all)
+  period: Period = each(4, 30)
+  var rng = random.new(5), alarms = 0
+  for _ in 0..200 {
+    // Some files begin with a title, which may have a second row, and blank rows after it.
+    kind = one_of(SiteKind.all, edit rng)
+    records = rng.between(40, 200)
+    titled = one_of([0.1, 0.5, 1.0], edit rng)
+    (title_rows, blank_rows) = one_of([(1, 0), (2, 0), (1, 10)], edit rng)
+
+    // Some passing runs skip the loop, and another bug stops some runs before it. The first site
+    // may be a real cause, whose unsampled failures are still there in the next round.
+    skipping = one_of([0.0, 0.8], edit rng)
+    stopped = one_of([0.0, 0.5], edit rng)
+    caused = one_of([0.0, 0.3], edit rng)
+    reports = List.filled_by(3000, _ => {
+      is_bad = rng.chance(caused)
+      failed = is_bad or rng.chance(0.2)
+      var counts = [sample_visits(Int(is_bad), Int(not is_bad), 2, edit rng), [0; 3]]
+      if not rng.chance(if failed { stopped } else { skipping }) {
+        read = if failed { exit.draw(records, edit rng) } else { records }
+        titles = Int(rng.chance(titled))
+        counts[1] = sample_visits(titles * title_rows, titles * blank_rows + read, period, edit rng)
+      }
+
+      report_of(failed, counts)
+    })
+
+    suspects = diagnose(sites_of([:branch, kind]), reports).suspects
+    expect suspects.any(suspect => suspect.condition.site == 0) == (caused > 0.0)
+    alarms += Int(suspects.any(suspect => suspect.condition.site == 1))
+  }
+
+  expect alarms <= 2
+}
+
+test "a clear cause is found in a sparsely sampled loop, even cut short or behind a commoner bug" {
+  set_time_limit(120s)
+  period: Period = each(4, 50)
+  special = each(1, 30, 100)  // how many of a bad file's 100 records show the cause
+  (is_cut_short, stopped) = each((false, 0.0), (true, 0.0), (false, 0.3), (true, 0.3))
+  var rng = random.new(6), caught = 0
+  reports = List.filled_by(100_000, _ => {
+    if rng.chance(stopped) { return report_of(true, []) }
+    is_bad = rng.chance(0.1)
+    failed = is_bad and rng.chance(0.3)
+    counts = if failed and is_cut_short {
+      sample_visits(1, Int(special == 1), period, edit rng)
+    } else {
+      sample_visits(Int(is_bad) * special, 100 - Int(is_bad) * special, period, edit rng)
+    }
+
+    caught += Int(failed and counts[1] > 0)
+    report_of(failed, [counts])
+  })
+
+  suspects = diagnose_loop(1, reports).suspects
+  expect suspects.map(suspect => (suspect.condition.text, suspect.failures.size))
+    == [("a is true", caught)]
 }
