@@ -1,4 +1,5 @@
 // Decides whether a condition deserves blame, and how much.
+import ./sampler { Period }
 
 // Shares are counted in whole numbers, so that taking a run away exactly undoes adding it.
 pub const whole_share = 1 << 20
@@ -21,6 +22,10 @@ pub fn Split.add(edit self, other: Split) {
   @passed += other.passed
 }
 
+pub fn Split.without(self, part: Split) -> Split {
+  Split { failed: @failed - part.failed, passed: @passed - part.passed }
+}
+
 // The runs that took the same number of samples at a condition's site.
 pub data Group { samples: Size, seen: Split, held: Split }
 
@@ -32,14 +37,33 @@ pub data Evidence {
   groups: List<Group>,  // `seen` and `held` again, by the runs' number of samples, fewest first
 } where held.failed <= seen.failed and held.passed <= seen.passed
 
+// How a condition's site was sampled, and how many runs have no sample of it. Those may have
+// skipped its visits or never reached it.
+pub data Sampling { period: Period, missed: Split }
+
 // Whether runs fail more often when the condition is true than when its site is merely seen.
 pub spec fn raises_chance(evidence: Evidence) -> Bool {
   evidence.held.failed * (evidence.seen.failed + evidence.seen.passed)
     > evidence.seen.failed * (evidence.held.failed + evidence.held.passed)
 }
 
+// Returns the condition's rise, or none if it deserves no blame.
+pub fn Evidence.blame(self, candidates: Size, sampling: Sampling) -> Int? {
+  // The sampling can withhold blame, but never gives it, and never changes the figure.
+  claim result is none or result == @rise(candidates)
+
+  // It withholds none at a site that's sampled at every visit, or that no run sampled twice.
+  claim if sampling.period == 1 or @groups.all(group => group.samples == 1) {
+    result == @rise(candidates)
+  }
+
+  rise = try @rise(candidates)
+  if @may_be_early_exit(candidates, sampling) { none } else { rise }
+}
+
 // Returns a cautious estimate of how much the condition's being true raises the chance of failure,
-// or none if it deserves no blame. The more `candidates` there are, the more evidence each needs.
+// or none if the runs that sampled its site don't show that it does. The more `candidates` there
+// are, the more evidence each needs.
 pub fn Evidence.rise(self, candidates: Size) -> Int? {
   claim if result is some(rise) { rise > 0 and raises_chance(self) }
 
@@ -48,11 +72,11 @@ pub fn Evidence.rise(self, candidates: Size) -> Int? {
   claim if @held == @seen or @seen.passed == 0 or @held.failed == 0 { result is none }
 
   if i128(@held.failed) * @seen.passed <= i128(@held.passed) * @seen.failed { return none }
-  if @surprise() < (F64(candidates) / false_alarm_chance).ln() { return none }
+  if @surprise() < surprise_needed(candidates) { return none }
 
   // The rise is the gap between the runs in which it held and the others that saw it, scaled by the
   // others' part of the whole. Those two groups are independent, so each can have its own margin.
-  others = Split { failed: @seen.failed - @held.failed, passed: @seen.passed - @held.passed }
+  others = @seen.without(@held)
   gap = @held.chance_of_failure(-caution) - others.chance_of_failure(caution)
   estimate = gap * F64(others.total()) / F64(@seen.total())
   rise = (estimate * F64(certainty)).floor().to_int() else panic("neither group is empty")
@@ -73,6 +97,8 @@ fn Split.chance_of_failure(self, deviations: F64) -> F64 {
   spread = (failed * F64(@passed) / runs + square / 4.0).sqrt()
   (failed + square / 2.0 + deviations * spread) / (runs + square)
 }
+
+fn surprise_needed(candidates: Size) -> F64 { (F64(candidates) / false_alarm_chance).ln() }
 
 // Returns how hard it is to put the condition's showing in failing runs down to luck.
 //
@@ -128,6 +154,66 @@ fn extra_chances(groups: [Group], seen: Split) -> F64 {
   }
 
   most
+}
+
+// Whether the condition's lead could come just from failing runs leaving its loop early.
+//
+// What's true once in a run is as likely to be caught in a short run as in a long one. But the
+// short runs that don't catch it mostly miss the site, so it looks common among those that remain.
+// A real lead survives counting those runs in, or else leaving out the runs that have a lone
+// sample.
+fn Evidence.may_be_early_exit(self, candidates: Size, sampling: Sampling) -> Bool {
+  if sampling.period == 1 or @groups.all(group => group.samples == 1) { return false }
+  if @recurs() { return false }
+
+  // As in `surprise`, a count of runs has half as many candidates to guard against.
+  lead = max(excess(@held, 1, @reached(sampling)), @excess_without_lone_samples())
+  lead + F64(2).ln() < surprise_needed(candidates)
+}
+
+// Whether the passing runs that saw it true also did so at over a tenth of their other samples.
+// Such a condition, like one that's steady, really is harder to catch in a short run.
+fn Evidence.recurs(self) -> Bool {
+  if_once = @groups.sum(group => group.held.passed * (whole_share / group.samples))
+  10 * (@share.passed - if_once) > @held.passed * whole_share - if_once
+}
+
+fn Evidence.group_of(self, samples: Size) -> Group {
+  found = @groups.first_where(group => group.samples == samples)
+  found else Group { samples, seen: Split {}, held: Split {} }
+}
+
+// Estimates the runs that reached the site, whether or not they sampled it: as many failing runs as
+// there could be, and as few passing ones.
+//
+// Of runs that make n visits, (period - 1) / n miss the site for each that samples it once. For the
+// failing runs, n could be 1. For the passing runs, its average shows in how many sampled it twice,
+// and a mix of lengths would only have more misses (as in Chao's estimate of unseen species, 1984).
+fn Evidence.reached(self, sampling: Sampling) -> Split {
+  (once, twice, skips) = (@group_of(1).seen, @group_of(2).seen, F64(sampling.period - 1))
+  passing_visits = 1.0 + 2.0 * skips * F64(twice.passed) / F64(max(once.passed, 1))
+  failed = skips * F64(once.failed)
+  passed = skips * F64(once.passed) / passing_visits
+
+  // No more runs can have skipped all of their visits than have no sample.
+  Split {
+    failed: @seen.failed + failed.to_int_clamped(0, sampling.missed.failed),
+    passed: @seen.passed + passed.to_int_clamped(0, sampling.missed.passed),
+  }
+}
+
+// Compares the runs that saw it true and took another sample too. This tells a real cause from an
+// early exit when another bug stops many runs before the loop, and `reached` has to count them in.
+//
+// A title could bring more visits with it, and so more second samples. So if the failing runs took
+// fewer further samples than the passing ones, their lead has to be that many times greater.
+fn Evidence.excess_without_lone_samples(self) -> F64 {
+  hits = @held.without(@group_of(1).held)
+  if hits.failed == 0 { return 0.0 }
+
+  in_failed = F64(@groups.sum(group => (group.samples - 1) * group.seen.failed)) / F64(@seen.failed)
+  in_passed = F64(@groups.sum(group => (group.samples - 1) * group.seen.passed)) / F64(@seen.passed)
+  excess(hits, 1, @seen, max(1.0, in_passed / in_failed))
 }
 
 // Returns how strongly the hits show that a failing run is more than `allowance` times as likely to

@@ -129,3 +129,74 @@ test "an excess over an allowance is the least that any chance could make it" (
 
   expect least - 0.01 < found < least + 1e-9
 }
+
+// The runs that sampled the site so many times, given as (failed, passed), and those of them that
+// saw the condition true.
+fn group(samples: Size, seen: (Size, Size), held: (Size, Size)) -> Group {
+  Group {
+    samples,
+    seen: Split { failed: seen.0, passed: seen.1 },
+    held: Split { failed: held.0, passed: held.1 },
+  }
+}
+
+// The evidence if each run that saw it true did so this many times, or at every sample that it
+// took.
+fn seen_true(times: Size, take groups: List<Group>) -> Evidence {
+  var seen = Split {}, held = Split {}, share = Split {}
+  for runs in groups {
+    seen.add(runs.seen)
+    held.add(runs.held)
+    part = min(times, runs.samples) * whole_share / runs.samples
+    share.add(Split { failed: runs.held.failed * part, passed: runs.held.passed * part })
+  }
+
+  Evidence { seen, held, share, groups }
+}
+
+fn one_in(period: Period, failed: Size, passed: Size) -> Sampling {
+  Sampling { period, missed: Split { failed, passed } }
+}
+
+test "the runs that reached a site are estimated from those that sampled it once and twice" {
+  // At one visit in 10, a thousand runs of one visit have 100 lone samples. Of a thousand runs of
+  // three visits, 243 have one sample, 27 have two and 1 has three.
+  evidence = seen_true(1, [
+    group(1, (100, 243), (0, 0)),
+    group(2, (0, 27), (0, 0)),
+    group(3, (0, 1), (0, 0)),
+  ])
+
+  expect evidence.reached(one_in(10, 5000, 5000)) == Split { failed: 1000, passed: 1000 }
+  expect evidence.reached(one_in(10, 50, 9)) == Split { failed: 150, passed: 280 }
+}
+
+test "a lead among the sampled runs is withheld just if the missed runs could cancel it" {
+  // It's seen true in a tenth of the passing runs, and in half of 200 failing ones.
+  evidence = seen_true(1, [group(1, (200, 0), (100, 0)), group(50, (0, 9000), (0, 900))])
+  expect evidence.rise(100) is not none
+  expect evidence.blame(100, one_in(5, 800, 0)) is none
+  expect evidence.blame(100, one_in(5, 200, 0)) == evidence.rise(100)
+  expect evidence.blame(100, one_in(2, 800, 0)) == evidence.rise(100)
+}
+
+test "blame is as it was if no run sampled the site twice, however many missed it" {
+  evidence = sampled_once((10, 0), (0, 10))
+  expect evidence.blame(100, one_in(1000, 1_000_000, 0)) is not none
+}
+
+test "a condition recurs if it's true at over a tenth of a passing run's other samples" {
+  groups: List<Group> = [group(1, (200, 0), (100, 0)), group(32, (0, 9000), (0, 900))]
+  expect seen_true(4, groups).blame(100, one_in(5, 800, 0)) is none      // 3 of 31
+  expect seen_true(5, groups).blame(100, one_in(5, 800, 0)) is not none  // 4 of 31
+}
+
+test "a lead without the lone samples keeps the blame, unless the failing runs were shorter" {
+  sampling = one_in(100, 9000, 0)
+  lone = group(1, (100, 1000), (30, 100))
+  alike = seen_true(1, [lone, group(2, (100, 1000), (60, 200))])
+  expect alike.blame(100, sampling) is not none
+
+  shorter = seen_true(1, [lone, group(2, (100, 0), (60, 0)), group(4, (0, 1000), (0, 200))])
+  expect shorter.rise(100) is not none and shorter.blame(100, sampling) is none
+}

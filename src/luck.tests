@@ -17,9 +17,10 @@ fn looped(failed: Bool, visits: Int, taken: [Int]) -> Report {
   Report(crash, sightings)
 }
 
-fn diagnose_loop(branches: Size, reports: [Report]) -> Diagnosis {
+fn diagnose_loop(branches: Size, reports: [Report], period: Period = 1) -> Diagnosis {
   diagnose(
     List.filled(branches, Site { kind: :branch, line: 1, function: "f", text: "a" }),
+    List.filled(branches, period),
     reports,
   )
 }
@@ -130,7 +131,7 @@ fn false_alarms(habit: Habit, lengths: Lengths, periods: [Period; 6]) -> Int {
       )
     })
 
-    alarms += Int(not diagnose(sites_of(mixed_kinds), reports).suspects.is_empty())
+    alarms += Int(not diagnose(sites_of(mixed_kinds), periods, reports).suspects.is_empty())
   }
 
   alarms
@@ -164,7 +165,7 @@ test "luck blames no more in the round after a real suspect" {
       report_of(failed, counts)
     })
 
-    suspects = diagnose(sites_of(mixed_kinds), reports).suspects
+    suspects = diagnose(sites_of(mixed_kinds), [2, 1, 1, 1, 1, 1], reports).suspects
     expect (suspects[0].condition.site, suspects[0].condition.text) == (0, "a returns < 0")
     alarms += Int(suspects.size > 1)
   }
@@ -225,7 +226,7 @@ const causes: List<(SiteKind, Outcomes)> = [(SiteKind.branch, u8(0b01)), (:branc
 
 test "three clear causes are found in turn, as branches or signs, even if sampling is sparse" {
   (kind, bad) = each(causes)
-  period = each(1, 10)
+  period: Period = each(1, 10)
   visits = each(1, 30, 1_000_000)
   possible = if kind == :branch { [0, 1][..] } else { [0, 1, 2][..] }
   harmful = possible.filter(outcome => (bad >> outcome) & 1 == 1)
@@ -252,7 +253,7 @@ test "three clear causes are found in turn, as branches or signs, even if sampli
   }
 
   // A cause of two signs may be named a sign at a time, but nothing harmless is blamed with it.
-  diagnosis = diagnose(sites_of([kind; 3]), reports)
+  diagnosis = diagnose(sites_of([kind; 3]), [period; 3], reports)
   expect diagnosis.suspects.all(suspect => suspect.condition.outcomes & ~bad == 0)
   expect diagnosis.unexplained == missed
 }
@@ -307,7 +308,7 @@ test "a title isn't blamed because failing runs leave its loop early" {
       report_of(failed, counts)
     })
 
-    suspects = diagnose(sites_of([:branch, kind]), reports).suspects
+    suspects = diagnose(sites_of([:branch, kind]), [2, period], reports).suspects
     expect suspects.any(suspect => suspect.condition.site == 0) == (caused > 0.0)
     alarms += Int(suspects.any(suspect => suspect.condition.site == 1))
   }
@@ -335,7 +336,7 @@ test "a clear cause is found in a sparsely sampled loop, even cut short or behin
     report_of(failed, [counts])
   })
 
-  suspects = diagnose_loop(1, reports).suspects
+  suspects = diagnose_loop(1, reports, period).suspects
   expect suspects.map(suspect => (suspect.condition.text, suspect.failures.size))
     == [("a is true", caught)]
 }

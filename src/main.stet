@@ -49,7 +49,7 @@ fn main() -> u8 {
   }
 
   simulated = simulation.simulate_runs(program, periods, setup)
-  diagnosis = ranking.diagnose(program.sites, simulated.reports)
+  diagnosis = ranking.diagnose(program.sites, periods, simulated.reports)
   output = summary.describe(program.sites, simulated, diagnosis)
   io.with_stdout(add => add(output)) catch e { return io.report(3, "bugloc: output was lost: {e}") }
 

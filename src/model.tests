@@ -37,6 +37,10 @@ fn split(runs: [Run], amount: fn(Run) -> Int) -> Split {
   }
 }
 
+pub fn plain_missed(runs: [Run], site: Int) -> Split {
+  split(runs, run => Int(run.samples[site].is_empty()))
+}
+
 pub fn plain_evidence(runs: [Run], site: Int, outcomes: Outcomes) -> Evidence {
   known = runs.filter(run => not run.samples[site].is_empty())
   Evidence {

@@ -2,7 +2,7 @@
 import parallel
 import ./conditions { Condition }
 import ./counting { Figure, is_evidence_of }
-import ./evidence { Evidence }
+import ./evidence { Evidence, Split }
 import ./report { Report }
 import ./tally { Tally }
 
@@ -80,6 +80,14 @@ pub fn Pool.evidence(self, condition: Condition) -> Evidence {
   claim is_evidence_of(result, @left(), condition)
 
   @tally.evidence(condition)
+}
+
+// Returns how many of the runs that are left failed, and how many passed.
+pub fn Pool.runs(self) -> Split {
+  claim result.failed == @left().count(report => report.crash is not none)
+  claim result.passed == @left().count(report => report.crash is none)
+
+  Split { failed: @failing.size, passed: @passing.size }
 }
 
 // Takes out the runs in which the condition was seen true, and returns those that failed.

@@ -3,12 +3,13 @@
 import parallel
 import ./conditions { Condition }
 import ./counting { is_evidence_of }
-import ./evidence { Evidence, raises_chance }
+import ./evidence { Evidence, Sampling, Split, raises_chance }
 import ./pool {
   Pool, Run, explained_are_counted, explained_by, is_failure, left_by, runs_left_by, saw_true,
 }
 import ./program { Site }
 import ./report { Report }
+import ./sampler { Period }
 
 // The evidence is from the runs that earlier suspects left.
 pub data Suspect {
@@ -30,24 +31,52 @@ pub spec fn blamed(suspects: [Suspect]) -> List<Condition> {
   suspects.map(suspect => suspect.condition)
 }
 
+// The period of the condition's site, and a plain count of the reports that have no sample of it.
+spec fn sampling_of(condition: Condition, periods: [Period], reports: [Report]) -> Sampling {
+  opaque
+  Sampling {
+    period: periods.get(Int(condition.site)) else 1,
+    missed: Split {
+      failed: reports.count(
+        report => not condition.is_sampled(report) and report.crash is not none
+      ),
+      passed: reports.count(report => not condition.is_sampled(report) and report.crash is none),
+    },
+  }
+}
+
 // Whether a fresh count of the reports gives the condition this rise, as one of so many candidates.
-spec fn has_rise(condition: Condition, rise: Int?, candidates: Size, reports: [Report]) -> Bool {
+spec fn has_rise(
+  condition: Condition,
+  rise: Int?,
+  candidates: Size,
+  periods: [Period],
+  reports: [Report],
+) -> Bool {
   opaque
   every evidence: Evidence {
-    if is_evidence_of(evidence, reports, condition) { evidence.rise(candidates) == rise }
+    if is_evidence_of(evidence, reports, condition) {
+      evidence.blame(candidates, sampling_of(condition, periods, reports)) == rise
+    }
   }
 }
 
 // Whether the suspect is a candidate with the rise that it's said to have, no candidate has a
 // greater one, and none before it has as great a one.
-spec fn is_best(suspect: Suspect, candidates: [Condition], reports: [Report]) -> Bool {
+spec fn is_best(
+  suspect: Suspect,
+  candidates: [Condition],
+  periods: [Period],
+  reports: [Report],
+) -> Bool {
   opaque
   candidates.has(suspect.condition)
-    and has_rise(suspect.condition, suspect.rise, candidates.size, reports)
+    and has_rise(suspect.condition, suspect.rise, candidates.size, periods, reports)
     and every at, other in candidates {
       every evidence: Evidence {
         if is_evidence_of(evidence, reports, other)
-            and evidence.rise(candidates.size) is some(rise) {
+            and evidence.blame(candidates.size, sampling_of(other, periods, reports))
+              is some(rise) {
           rise < suspect.rise
             or (rise == suspect.rise and candidates[..at + 1].has(suspect.condition))
         }
@@ -103,8 +132,8 @@ fn strongest(rises: [Int?]) -> Size? {
   best?.0
 }
 
-fn rise_of(pool: Pool, condition: Condition, candidates: Size) -> Int? {
-  claim has_rise(condition, result, candidates, pool.left())
+fn rise_of(pool: Pool, condition: Condition, candidates: Size, periods: [Period]) -> Int? {
+  claim has_rise(condition, result, candidates, periods, pool.left())
 
   evidence = pool.evidence(condition)
   prove every other: Evidence {
@@ -113,16 +142,17 @@ fn rise_of(pool: Pool, condition: Condition, candidates: Size) -> Int? {
     counting.is_the_only_evidence(other, evidence, pool.left(), condition)
   }
 
-  evidence.rise(candidates)
+  missed = pool.runs().without(evidence.seen)
+  evidence.blame(candidates, Sampling { period: periods[condition.site], missed })
 }
 
-fn rises_of(candidates: [Condition], pool: Pool) -> List<Int?> {
+fn rises_of(candidates: [Condition], periods: [Period], pool: Pool) -> List<Int?> {
   claim result.size == candidates.size
   claim every at, condition in candidates {
-    has_rise(condition, result[at], candidates.size, pool.left())
+    has_rise(condition, result[at], candidates.size, periods, pool.left())
   }
 
-  parallel.map(candidates, condition => rise_of(pool, condition, candidates.size))
+  parallel.map(candidates, condition => rise_of(pool, condition, candidates.size, periods))
 }
 
 // Returns the best of the conditions that lost their blame when the suspect's runs were set aside,
@@ -150,7 +180,10 @@ fn runners_up_to(
   best
 }
 
-pub fn diagnose(sites: [Site], reports: [Report]) -> Diagnosis {
+// `periods` has the one at which each site was sampled.
+pub fn diagnose(sites: [Site], periods: [Period], reports: [Report]) -> Diagnosis {
+  require periods.size == sites.size
+
   // The failures add up, and each failing run is in exactly one of the lists.
   claim result.suspects.sum(suspect => suspect.failures.size) + result.unexplained.size
     == reports.count(report => report.crash is not none)
@@ -196,7 +229,12 @@ pub fn diagnose(sites: [Site], reports: [Report]) -> Diagnosis {
 
   // Each is the best of its round, and the search only ends when no condition deserves blame.
   claim every round, suspect in result.suspects {
-    is_best(suspect, conditions.list(sites), left_by(blamed(result.suspects)[..round], reports))
+    is_best(
+      suspect,
+      conditions.list(sites),
+      periods,
+      left_by(blamed(result.suspects)[..round], reports),
+    )
   }
 
   claim every condition in conditions.list(sites) {
@@ -204,13 +242,14 @@ pub fn diagnose(sites: [Site], reports: [Report]) -> Diagnosis {
       condition,
       none,
       conditions.list(sites).size,
+      periods,
       left_by(blamed(result.suspects), reports),
     )
   }
 
   candidates = conditions.list(sites)
   var pool = Pool(sites.size, reports), suspects = List<Suspect>()
-  var rises = rises_of(candidates, pool)
+  var rises = rises_of(candidates, periods, pool)
   loop {
     invariant every run: Int {
       suspects.sum(suspect => suspect.failures.count(each => each == run))
@@ -229,7 +268,7 @@ pub fn diagnose(sites: [Site], reports: [Report]) -> Diagnosis {
     }
 
     invariant every round, suspect in suspects {
-      is_best(suspect, candidates, left_by(pool.blamed[..round], reports))
+      is_best(suspect, candidates, periods, left_by(pool.blamed[..round], reports))
     }
 
     // Those runs failed more often when it was true.
@@ -239,7 +278,7 @@ pub fn diagnose(sites: [Site], reports: [Report]) -> Diagnosis {
 
     // The rises always belong to the runs that are now left.
     invariant rises.size == candidates.size and every at, condition in candidates {
-      has_rise(condition, rises[at], candidates.size, pool.left())
+      has_rise(condition, rises[at], candidates.size, periods, pool.left())
     }
 
     best = strongest(rises) else break
@@ -251,7 +290,7 @@ pub fn diagnose(sites: [Site], reports: [Report]) -> Diagnosis {
     proof explained_are_counted(condition, pool.blamed, reports)
     failures = pool.set_aside(condition)
     prove failures.size == evidence.held.failed > 0
-    before = replace(edit rises, rises_of(candidates, pool))
+    before = replace(edit rises, rises_of(candidates, periods, pool))
     runners_up = runners_up_to(condition, candidates, before, rises)
     suspects.push(Suspect { condition, evidence, rise, failures, runners_up })
   }

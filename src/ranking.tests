@@ -1,4 +1,4 @@
-import ./model { plain_evidence }
+import ./model { plain_evidence, plain_missed }
 import ./program { Outcome }
 
 const three_sites: List<Site> = [
@@ -13,7 +13,7 @@ fn times(count: Size, failed: Bool, samples: [List<Outcome>; 3]) -> List<model.R
 
 // Returns each suspect with its number of failures, and then the number that are unexplained.
 fn verdict(runs: [model.Run]) -> (List<Text>, Int) {
-  diagnosis = diagnose(three_sites, runs.map(run => run.report()))
+  diagnosis = diagnose(three_sites, [1; 3], runs.map(run => run.report()))
   lines = diagnosis.suspects.map(suspect => "{suspect.condition.text}: {suspect.failures.size}")
   (lines, diagnosis.unexplained.size)
 }
@@ -33,7 +33,7 @@ test "a runner-up predicts the same bug as its suspect, and not another" {
     + times(100, true, [[0], [1], [2]])
     + times(100, false, [[0], [1], [2]])
     + times(1000, false, [[0], [0], [2]])
-  suspects = diagnose(three_sites, runs.map(run => run.report())).suspects
+  suspects = diagnose(three_sites, [1; 3], runs.map(run => run.report())).suspects
   expect suspects.map(suspect => suspect.condition.text) == ["a is true", "b is true"]
   expect suspects[0].runners_up.map(other => other.condition.text) == ["f() returns < 0"]
   expect suspects[1].runners_up.is_empty()
@@ -79,16 +79,26 @@ test "with no runs, no failures or no passes, there are no suspects" {
 type Copies = Int where 1 <= it <= 40
 type Groups = List<(model.Run, Copies)> where it.size <= 8
 
-test "each suspect is the best by a fresh count of the runs that are left" (groups: Groups) {
+fn plain_blame(runs: [model.Run], condition: Condition, periods: [Period]) -> Int? {
+  Condition { site, outcomes, .. } = condition
+  sampling = Sampling { period: periods[site], missed: plain_missed(runs, site) }
+  plain_evidence(runs, site, outcomes).blame(10, sampling)
+}
+
+test "each suspect is the best by a fresh count of the runs that are left" (
+  groups: Groups,
+  periods: [Period; 3],
+) {
   var left = groups.flat_map(((run, copies)) => List.filled(copies, run))
-  diagnosis = diagnose(three_sites, left.map(run => run.report()))
+  diagnosis = diagnose(three_sites, periods, left.map(run => run.report()))
   candidates = conditions.list(three_sites)
   for suspect in diagnosis.suspects {
     Condition { site, outcomes, .. } = suspect.condition
     expect suspect.evidence == plain_evidence(left, site, outcomes)
     expect suspect.evidence.rise(10) == suspect.rise
+    expect plain_blame(left, suspect.condition, periods) == suspect.rise
     for other in candidates {
-      expect (plain_evidence(left, other.site, other.outcomes).rise(10) else 0) <= suspect.rise
+      expect (plain_blame(left, other, periods) else 0) <= suspect.rise
     }
 
     expect suspect.failures.size == left.count(run => run.failed and run.found_true(site, outcomes))
@@ -96,7 +106,5 @@ test "each suspect is the best by a fresh count of the runs that are left" (grou
   }
 
   expect diagnosis.unexplained.size == left.count(run => run.failed)
-  for other in candidates {
-    expect plain_evidence(left, other.site, other.outcomes).rise(10) is none
-  }
+  for other in candidates { expect plain_blame(left, other, periods) is none }
 }

@@ -47,7 +47,7 @@ test "the printed numbers are those of the runs that each heading is about" (bug
     reports.grow_by(bug.copies, Report(Crash { fault: bug.fault, line: bug.line }, sightings))
   }
 
-  diagnosis = ranking.diagnose(three_sites, reports)
+  diagnosis = ranking.diagnose(three_sites, [1; 3], reports)
   text = describe(three_sites, Simulation { reports }, diagnosis)
   paragraphs = text.split_text("\n\n").list()
 
@@ -111,7 +111,8 @@ test "a suspect lists its three best runners-up, each with its own rise" {
     1,000 + 0 unexplained = 1,000 failures
 
     """
-  text = describe(sites, Simulation { reports }, ranking.diagnose(sites, reports))
+  text =
+    describe(sites, Simulation { reports }, ranking.diagnose(sites, sites.map(_ => 1), reports))
   expect text.contains("\n1. b2 is true (line 3, in f)\n")
   expect text.last_bytes(expected.size) == expected
 }
