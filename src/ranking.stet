@@ -143,7 +143,10 @@ fn rise_of(pool: Pool, condition: Condition, candidates: Size, periods: [Period]
   }
 
   missed = pool.runs().without(evidence.seen)
-  evidence.blame(candidates, Sampling { period: periods[condition.site], missed })
+  sampling = Sampling { period: periods[condition.site], missed }
+  proof counting.counts_runs(evidence, pool.left(), condition)
+  prove sampling == sampling_of(condition, periods, pool.left())
+  evidence.blame(candidates, sampling)
 }
 
 fn rises_of(candidates: [Condition], periods: [Period], pool: Pool) -> List<Int?> {
