@@ -18,7 +18,7 @@ None.
 6. Sampling is fair: each visit to a site has the same chance, whatever the rhythm of the program.
 7. The same program, options and seed give the same answer.
 8. A clear cause is found, however long the loop that it's in, even if it cuts that loop short, or a
-   commoner bug stops runs before it.
+   commoner bug stops runs before it. README.md gives the limit where sampling is sparse.
 9. About 1 round in 100, at most, blames any innocent condition by luck. That includes one that's
    the same at every visit of a run.
 

@@ -38,7 +38,8 @@ and 150 MB.
 2. **Score.** A condition's rise is the chance of failure in runs where it was seen true, less that in
    runs where its site was sampled at all. The ranking uses the low end of that estimate, and drops
    rises that could be luck, or could come from failing runs going round a loop more often. A
-   condition that's true at just one visit of a long loop still counts in full.
+   condition that's true at just one visit of a long loop still counts in full. Runs that leave a
+   loop early often miss its sites, so a rise is also dropped if those runs could account for it.
 3. **Set aside.** The best condition becomes a suspect, the runs in which it was seen true are set
    aside, and the rest are scored again, until no condition deserves blame.
 
@@ -46,14 +47,21 @@ The ranking never looks at where a run crashed, so the crash lines are a second 
 predicts a bug, and needn't be its cause. With very sparse sampling, as with `--one-in 100`, most
 failures never sample their suspect and stay unexplained, and one bug can get several suspects.
 
-Loops have four limits:
-- A crash in a short, sparsely sampled loop may be put down to "the loop goes on", since the failing
-  runs never see it end.
+Loops have these limits:
+- A crash inside a loop may be put down to "the loop goes on", since the failing runs never see it end.
 - A branch that tests a loop's counter may be blamed when failing runs go round far more or less
-  often. For the branch that ends the loop, that takes sampling so sparse that some runs miss it,
-  which the default budget can give, and `--one-in 1` clears it.
-- In the same way, an innocent branch or sign that's true just once in a run, such as at a header,
-  may be blamed if failing runs go round far less often. `--one-in 1` clears that too.
+  often. For runs that leave early, that takes a condition that's true at over about a tenth of a
+  run's visits, such as a long header. One that's true just once, such as a title or the loop's
+  ending, is only blamed that way within the next limit.
+- If sampling is so sparse that no run samples a site twice, as with 5 rounds at `--one-in 1000`, the
+  reports can't tell a loop from a site that's visited once. A title may then be blamed for an early
+  crash. Denser sampling clears it.
+- With sparse sampling, a real cause can look like such a title, and go unnamed. If it fails all of its
+  runs, more `--runs` finds it. If it fails only some, and is true at under a tenth of a run's visits,
+  it may take denser sampling, and `--one-in 1` withholds nothing for an early exit. That happens when:
+  - it cuts its loop short, and a commoner, unexplained bug also stops runs before that loop
+  - or it's true several times in a passing run, but stops a failing run at the first, so that it's
+    seen true in no larger a part of the failing runs.
 - If failing runs go round a loop 100 times as often, it takes about 100 passing runs to match one
   of them. So a rare cause that makes its own loop far longer may need more `--runs`.
 
@@ -89,7 +97,10 @@ of is the statistics in src/evidence.stet.
 
 **Blame**
 - In each round, every condition is scored on a true count of the runs in which no earlier suspect was
-  seen true. A run that didn't sample its site is in none of its counts.
+  seen true. A run that didn't sample its site is in none of its counts. The scoring is also told the
+  site's rate, and the true numbers of failing and passing runs that missed it.
+- That rate and those numbers can only withhold blame. They never give it, or change a rise, and they
+  withhold none at a site that's sampled at every visit, or that no run of the round sampled twice.
 - Both directions of every branch, and all six signs of every kept value, are candidates. Each suspect
   has the best score of its round, and a tie goes to the earlier site and then the narrower condition.
   The search ends only when the scoring blames no candidate.
@@ -107,21 +118,23 @@ of is the statistics in src/evidence.stet.
 
 ## What's only tested
 - The scoring. It's proved never to blame a condition that doesn't raise the chance of failure, but
-  not to blame one that does, nor that its estimate is right. Its limits are tested on worked examples.
+  not to blame one that does, nor that its estimate is right, nor that it withholds blame in the right
+  cases. Its limits are tested on worked examples.
 - The rest of the summary: that each list of crash lines stands under the right heading, and the
   numbers in those headings, are read back from drawn summaries. The percentages, the conditions'
   words and the runners-up are tested on worked examples, as is that the command prints it all.
-- That the machine tells the sampler what really happened, that each run ends with one report, and
-  that sites are numbered in order of line.
+- That the machine tells the sampler what really happened, that each run ends with one report, that
+  the ranking is given the rates that the sampler used, and that sites are numbered in order of line.
 - That the countdowns are fair, keep to the budget and change no run, and that a seed gives the same
   answer on one core as on many.
 - That a clear cause is found in a loop of any length, on drawn reports and on example programs, and
-  that three are found in turn, as branches or signs, with one visit in 10 sampled.
+  that three are found in turn, as branches or signs, with one visit in 10 sampled. With one in 4 or
+  50, it's found if it cuts its loop short at once, if a commoner bug stops runs before the loop, or both.
 - That luck blames an innocent condition in about 1 round in 100 at most, even if failing runs go
   round its loop more or less often. That's counted for conditions that are true at random, for a
   whole run, in bursts, periodically and once in a run. It's counted for branches and for signs, with
-  full and sparse sampling, and in the round after a real suspect. It holds in all of those but one,
-  which is the once-in-a-run limit above.
+  full and sparse sampling, and in the round after a real suspect. It's also counted for a title in
+  drawn loops that failing runs leave early, where other runs may skip the loop or crash before it.
 - The assembler and the machine, and that the built program finds the bugs planted in the shop and in
   a program with 50 of them.
 
