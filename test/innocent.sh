@@ -57,3 +57,57 @@ awk 'BEGIN {
 for seed in 2 5 6; do
   expect_no_suspect header --runs 3000 --one-in 1 --seed $seed
 done
+
+# Half of the orders are in bulk, and go round 200 times where the others go round twice. One order
+# in 20 crashes at its first item, whatever its size.
+cat > sizes <<'END'
+fn main()
+  bulk = input 2
+  n = bulk * 198
+  n = n + 2
+  w = input 20
+top:
+  if bulk == 0 goto single
+  discount = discount + 1
+single:
+  x = 100 / w
+  i = i + 1
+  if i < n goto top
+END
+
+# The same orders, but one in 100 hangs in the loop.
+cat > stuck <<'END'
+fn main()
+  bulk = input 2
+  n = bulk * 198
+  n = n + 2
+  step = input 100
+  step = step + 99
+  step = step / 100
+top:
+  if bulk == 0 goto single
+  discount = discount + 1
+single:
+  i = i + step
+  if i < n goto top
+END
+
+# One file in 20 is bad. A strict run says so at its first record, and any other run at the end.
+cat > strict <<'END'
+fn main()
+  strict = input 2
+  sound = input 20
+top:
+  if strict == 0 goto next
+  check sound != 0
+next:
+  i = i + 1
+  if i < 200 goto top
+  check sound != 0
+END
+
+for name in sizes stuck strict; do
+  for sampling in '--budget 50' '--budget 3' '--one-in 1' '--one-in 100'; do
+    expect_no_suspect $name --runs 100000 $sampling
+  done
+done
