@@ -340,3 +340,32 @@ test "a clear cause is found in a sparsely sampled loop, even cut short or behin
   expect suspects.map(suspect => (suspect.condition.text, suspect.failures.size))
     == [("a is true", caught)]
 }
+
+test "a flag isn't blamed for changing how long the failing runs or the passing ones are" {
+  set_time_limit(120s)
+  is_steady = each(true, false)  // whether it shows at every visit, or just in a title
+  period: Period = each(4, 30)
+  var rng = random.new(7), alarms = 0
+  for _ in 0..200 {
+    // Each kind of run has its own length, by whether it's flagged and whether it fails.
+    lengths = List.filled_by(4, _ => one_of([1, 2, 5, 40, 200], edit rng))
+    halvings = one_of([0, 5], edit rng)
+    kind = one_of(SiteKind.all, edit rng)
+    flagged = one_of([0.1, 0.5], edit rng)
+    skipping = one_of([0.0, 0.5], edit rng)
+    stopped = one_of([0.0, 0.5], edit rng)
+    reports = List.filled_by(10_000, _ => {
+      (has_flag, failed) = (rng.chance(flagged), rng.chance(0.3))
+      if rng.chance(if failed { stopped } else { skipping }) { return report_of(failed, []) }
+      visits = max(1, lengths[2 * Int(has_flag) + Int(failed)] >> rng.between(0, halvings))
+      special = Int(has_flag) * if is_steady { visits } else { 1 }
+      report_of(failed, [sample_visits(special, visits - special, period, edit rng)])
+    })
+
+    // "This isn't a title" tests the loop's counter, and really is truer of longer runs.
+    first = diagnose(sites_of([kind]), [period], reports).suspects.first() else continue
+    alarms += Int(is_steady or first.condition.outcomes & 0b001 == 0)
+  }
+
+  expect alarms <= 2
+}
