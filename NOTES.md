@@ -11,7 +11,7 @@ None.
    site's sampling rate, and how many runs missed it, may withhold blame, but never give it.
 3. No condition is blamed merely because failing runs reach its code, or go round its loop more or
    less often, outside README.md's limits. That includes one that's true once in a run, when failing
-   runs leave its loop early. A crash inside a loop may be put down to "the loop goes on".
+   runs leave its loop early, and one that only changes how long the loop is. A crash inside a loop may be put down to "the loop goes on".
 4. Of the conditions that deserve blame, each suspect is the one that most raises the chance of
    failure in the runs that earlier suspects left, so a common bug doesn't hide a rare one.
 5. Sampling never changes what a run does, and a report holds only what really happened in its run.
@@ -32,9 +32,14 @@ None.
   has a lone sample at one visit in N, and the fewest passing runs that their samples imply. The other
   counts only the runs that saw it true and took a second sample, and asks for a lead as many times
   greater as the failing runs' further samples are fewer.
-- Those counts aren't asked for at a site that's sampled at every visit, or that no run of the round
-  sampled twice. Nor are they if the passing runs that saw the condition true did so at over a tenth
-  of their other samples too.
+- Those counts aren't asked for if the condition recurs in the passing runs, which is to say that
+  those that saw it true did so at over a tenth of their other samples too.
+- Its lead also has to outlast uneven sampling. Its odds ratio is divided by how many times as
+  likely to be sampled the passing runs without it were as the failing ones. If it recurs in either
+  kind of run, it's divided again for the failing runs with it against the passing ones. Runs whose
+  lone samples show them to be the shorter are taken to be half as long as they seem.
+- No missed runs are allowed for at a site that's sampled at every visit, or that no run of the round
+  sampled twice.
 - To be blamed, its rise also has to be a whole percentage point, or a tenth of the chance that it
   starts from.
 - Ranking uses the low end of the estimated rise, so 5 failures in 5 runs don't outrank 990 in 1,000.

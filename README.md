@@ -38,8 +38,9 @@ and 150 MB.
 2. **Score.** A condition's rise is the chance of failure in runs where it was seen true, less that in
    runs where its site was sampled at all. The ranking uses the low end of that estimate, and drops
    rises that could be luck, or could come from failing runs going round a loop more often. A
-   condition that's true at just one visit of a long loop still counts in full. Runs that leave a
-   loop early often miss its sites, so a rise is also dropped if those runs could account for it.
+   condition that's true at just one visit of a long loop still counts in full. Runs that spend
+   little time in a loop often miss its sites, so a rise is also dropped if those runs could account
+   for it.
 3. **Set aside.** The best condition becomes a suspect, the runs in which it was seen true are set
    aside, and the rest are scored again, until no condition deserves blame.
 
@@ -62,6 +63,10 @@ Loops have these limits:
   - it cuts its loop short, and a commoner, unexplained bug also stops runs before that loop
   - or it's true several times in a passing run, but stops a failing run at the first, so that it's
     seen true in no larger a part of the failing runs.
+- A condition that changes how long its loop is can skew which runs get sampled. That's allowed for
+  by an estimate, which can go wrong where the short runs are hardly ever sampled, or are mixed with
+  far longer ones. An innocent condition may then be blamed, or a cause that fails only some of its
+  runs go unnamed. At `--one-in 1` there's no skew.
 - If failing runs go round a loop 100 times as often, it takes about 100 passing runs to match one
   of them. So a rare cause that makes its own loop far longer may need more `--runs`.
 
@@ -130,11 +135,13 @@ of is the statistics in src/evidence.stet.
 - That a clear cause is found in a loop of any length, on drawn reports and on example programs, and
   that three are found in turn, as branches or signs, with one visit in 10 sampled. With one in 4 or
   50, it's found if it cuts its loop short at once, if a commoner bug stops runs before the loop, or both.
+  With one in 4 or 30, a flag that causes failures is found though it changes its loop's length.
 - That luck blames an innocent condition in about 1 round in 100 at most, even if failing runs go
   round its loop more or less often. That's counted for conditions that are true at random, for a
   whole run, in bursts, periodically and once in a run. It's counted for branches and for signs, with
   full and sparse sampling, and in the round after a real suspect. It's also counted for a title in
-  drawn loops that failing runs leave early, where other runs may skip the loop or crash before it.
+  drawn loops that failing runs leave early, where other runs may skip the loop or crash before it,
+  and for a flag that changes the length of the failing runs or the passing ones.
 - The assembler and the machine, and that the built program finds the bugs planted in the shop and in
   a program with 50 of them.
 

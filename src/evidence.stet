@@ -1,4 +1,5 @@
 // Decides whether a condition deserves blame, and how much.
+import ./cohort { Cohort }
 import ./sampler { Period }
 
 // Shares are counted in whole numbers, so that taking a run away exactly undoes adding it.
@@ -14,6 +15,12 @@ const false_alarm_chance = 0.01
 const caution = 2.0
 
 pub data Split { failed: Size = 0, passed: Size = 0 }
+
+type Side = failing | passing
+
+fn Split.on(self, side: Side) -> Size {
+  if side == :failing { @failed } else { @passed }
+}
 
 pub fn Split.total(self) -> Int { @failed + @passed }
 
@@ -58,7 +65,10 @@ pub fn Evidence.blame(self, candidates: Size, sampling: Sampling) -> Int? {
   }
 
   rise = try @rise(candidates)
-  if @may_be_early_exit(candidates, sampling) { none } else { rise }
+  if sampling.period == 1 or @groups.all(group => group.samples == 1) { return rise }
+  if @may_be_early_exit(candidates, sampling) { return none }
+  if @may_be_uneven_sampling(candidates, sampling) { return none }
+  rise
 }
 
 // Returns a cautious estimate of how much the condition's being true raises the chance of failure,
@@ -163,19 +173,21 @@ fn extra_chances(groups: [Group], seen: Split) -> F64 {
 // A real lead survives counting those runs in, or else leaving out the runs that have a lone
 // sample.
 fn Evidence.may_be_early_exit(self, candidates: Size, sampling: Sampling) -> Bool {
-  if sampling.period == 1 or @groups.all(group => group.samples == 1) { return false }
-  if @recurs() { return false }
-
-  // As in `surprise`, a count of runs has half as many candidates to guard against.
+  if @recurs(:passing) { return false }
   lead = max(excess(@held, 1, @reached(sampling)), @excess_without_lone_samples())
+  may_be_luck(lead, candidates)
+}
+
+// As in `surprise`, a lead in runs has half as many candidates to guard against.
+fn may_be_luck(lead: F64, candidates: Size) -> Bool {
   lead + F64(2).ln() < surprise_needed(candidates)
 }
 
-// Whether the passing runs that saw it true also did so at over a tenth of their other samples.
+// Whether this side's runs that saw it true also did so at over a tenth of their other samples.
 // Such a condition, like one that's steady, really is harder to catch in a short run.
-fn Evidence.recurs(self) -> Bool {
-  if_once = @groups.sum(group => group.held.passed * (whole_share / group.samples))
-  10 * (@share.passed - if_once) > @held.passed * whole_share - if_once
+fn Evidence.recurs(self, side: Side) -> Bool {
+  if_once = @groups.sum(group => group.held.on(side) * (whole_share / group.samples))
+  10 * (@share.on(side) - if_once) > @held.on(side) * whole_share - if_once
 }
 
 fn Evidence.group_of(self, samples: Size) -> Group {
@@ -183,22 +195,23 @@ fn Evidence.group_of(self, samples: Size) -> Group {
   found else Group { samples, seen: Split {}, held: Split {} }
 }
 
+// The runs on one side that are in this part of each group.
+fn Evidence.cohort(self, side: Side, sampling: Sampling, part: fn(Group) -> Split) -> Cohort {
+  Cohort {
+    runs: @groups.sum(group => part(group).on(side)),
+    once: part(@group_of(1)).on(side),
+    twice: part(@group_of(2)).on(side),
+    period: sampling.period,
+    missed: sampling.missed.on(side),
+  }
+}
+
 // Estimates the runs that reached the site, whether or not they sampled it: as many failing runs as
 // there could be, and as few passing ones.
-//
-// Of runs that make n visits, (period - 1) / n miss the site for each that samples it once. For the
-// failing runs, n could be 1. For the passing runs, its average shows in how many sampled it twice,
-// and a mix of lengths would only have more misses (as in Chao's estimate of unseen species, 1984).
 fn Evidence.reached(self, sampling: Sampling) -> Split {
-  (once, twice, skips) = (@group_of(1).seen, @group_of(2).seen, F64(sampling.period - 1))
-  passing_visits = 1.0 + 2.0 * skips * F64(twice.passed) / F64(max(once.passed, 1))
-  failed = skips * F64(once.failed)
-  passed = skips * F64(once.passed) / passing_visits
-
-  // No more runs can have skipped all of their visits than have no sample.
   Split {
-    failed: @seen.failed + failed.to_int_clamped(0, sampling.missed.failed),
-    passed: @seen.passed + passed.to_int_clamped(0, sampling.missed.passed),
+    failed: @cohort(:failing, sampling, group => group.seen).most_reached(),
+    passed: @cohort(:passing, sampling, group => group.seen).fewest_reached(),
   }
 }
 
@@ -214,6 +227,43 @@ fn Evidence.excess_without_lone_samples(self) -> F64 {
   in_failed = F64(@groups.sum(group => (group.samples - 1) * group.seen.failed)) / F64(@seen.failed)
   in_passed = F64(@groups.sum(group => (group.samples - 1) * group.seen.passed)) / F64(@seen.passed)
   excess(hits, 1, @seen, max(1.0, in_passed / in_failed))
+}
+
+// Whether the condition's lead could come just from short runs missing its site.
+//
+// The condition may change a loop's length without changing the chance of failure. It then looks
+// guilty if too few of the failing runs without it are sampled, or too few of the passing runs with
+// it. Each of those multiplies the odds ratio, and a real lead survives dividing them out again.
+fn Evidence.may_be_uneven_sampling(self, candidates: Size, sampling: Sampling) -> Bool {
+  var bias = undercount(
+    @cohort(:failing, sampling, group => group.seen.without(group.held)),
+    @cohort(:passing, sampling, group => group.seen.without(group.held)),
+  )
+
+  // What's true just once is as likely to be caught in a short run as in a long one.
+  if @recurs(:passing) or @recurs(:failing) {
+    bias *= undercount(
+      @cohort(:passing, sampling, group => group.held),
+      @cohort(:failing, sampling, group => group.held),
+    )
+  }
+
+  if bias <= 1.0 { return false }
+  others = (F64(@seen.passed - @held.passed) / bias).floor().to_int() else panic("it's finite")
+  fair = Split { failed: @seen.failed, passed: @held.passed + others }
+  may_be_luck(excess(@held, 1, fair), candidates)
+}
+
+// Returns how many times as likely the second cohort's runs were to sample the site as the first's.
+// If both are equally long, the errors in their estimates cancel, so the first only needs a margin
+// if its lone samples show that it's shorter.
+fn undercount(first: Cohort, second: Cohort) -> F64 {
+  // `excess` asks whether the first of two sets of runs has more hits.
+  lone = Split { failed: first.once, passed: second.once }
+  is_shorter =
+    excess(lone, 1, Split { failed: first.runs, passed: second.runs }) >= surprise_needed(1)
+  reached = if is_shorter { first.reached_with_margin(caution) } else { first.fewest_reached() }
+  first.per_run(reached) / second.per_run(second.fewest_reached())
 }
 
 // Returns how strongly the hits show that a failing run is more than `allowance` times as likely to

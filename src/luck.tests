@@ -369,3 +369,22 @@ test "a flag isn't blamed for changing how long the failing runs or the passing 
 
   expect alarms <= 2
 }
+
+test "a flag that does cause failures is found, however it changes the runs' lengths" {
+  set_time_limit(120s)
+  period: Period = each(4, 30)
+  flagged_visits = each(2, 40)
+  failing_visits = each<Int?>(none, 1, 1000)  // none if a failing run goes round as usual
+  var rng = random.new(8)
+  reports = List.filled_by(50_000, _ => {
+    has_flag = rng.chance(0.2)
+    failed = rng.chance(if has_flag { 0.4 } else { 0.02 })
+    usual = if has_flag { flagged_visits } else { 40 }
+    visits = if failed { failing_visits else usual } else { usual }
+    special = Int(has_flag) * visits
+    report_of(failed, [sample_visits(special, visits - special, period, edit rng)])
+  })
+
+  suspects = diagnose_loop(1, reports, period).suspects
+  expect suspects.map(suspect => suspect.condition.text) == ["a is true"]
+}
