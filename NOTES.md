@@ -1,7 +1,17 @@
 # Notes
 
 ## Open questions
-None.
+1. When sparse reports can't tell a cause from an effect of a loop's length, is it better to name
+   it or to say nothing? Today it's mostly withheld, without a word. README.md lists where that hides
+   a real cause, and where an innocent condition is still blamed. The other way is to print it as
+   doubtful, with advice to sample more densely.
+2. Should a rise be rounded down? It's rounded to the nearest, as the given cases have it, so a rise of
+   0.16 points can print as "0.2 points or more". Rounding down would change those cases.
+3. Should the numbers in a function's text take room on the stack? They do, so a `main` that only
+   fills a table with 40,000 different values fails every run with a stack overflow, and recursion
+   overflows sooner than its variables would suggest.
+4. Should `--budget` be a hard limit? It's an average that the pilot sets. A hang in 1 run of 5,000
+   took `--budget 2` to between 11 and 21 samples a run. A cap would make the sampling unfair.
 
 ## Rules that must always hold
 1. Every failure is counted once: those assigned to the suspects and those left unexplained add up
@@ -18,7 +28,7 @@ None.
 6. Sampling is fair: each visit to a site has the same chance, whatever the rhythm of the program.
 7. The same program, options and seed give the same answer.
 8. A clear cause is found, however long the loop that it's in, even if it cuts that loop short, or a
-   commoner bug stops runs before it. README.md gives the limit where sampling is sparse.
+   commoner bug stops runs before it. README.md gives the limits where sampling is sparse.
 9. About 1 round in 100, at most, blames any innocent condition by luck. That includes one that's
    the same at every visit of a run.
 

@@ -29,12 +29,13 @@ Part of what the first run prints:
 
 It exits with 0 whether or not it finds bugs, 1 for a mistake in the program's text, and 2 for a wrong
 option or a file that can't be read. On four cores, a million runs of the shop take about 3 seconds
-and 150 MB.
+and 150 MB. Every report is kept, so memory limits `--runs` long before its stated maximum does.
 
 ## How it works
 1. **Sample.** Each branch, and each call whose value is kept, is a *site* with its own random
    countdown. A pilot of up to 1,000 runs shares a `--budget` of samples among the sites, so hot loops
-   are sampled rarely and quiet sites often.
+   are sampled rarely and quiet sites often. A hang or a long loop that the pilot never meets can
+   take the runs far over that budget.
 2. **Score.** A condition's rise is the chance of failure in runs where it was seen true, less that in
    runs where its site was sampled at all. The ranking uses the low end of that estimate, and drops
    rises that could be luck, or could come from failing runs going round a loop more often. A
@@ -50,10 +51,11 @@ failures never sample their suspect and stay unexplained, and one bug can get se
 
 Loops have these limits:
 - A crash inside a loop may be put down to "the loop goes on", since the failing runs never see it end.
-- A branch that tests a loop's counter may be blamed when failing runs go round far more or less
-  often. For runs that leave early, that takes a condition that's true at over about a tenth of a
-  run's visits, such as a long header. One that's true just once, such as a title or the loop's
-  ending, is only blamed that way within the next limit.
+- A condition that depends on how far its loop has got, such as a test of the counter or a hit in a
+  cache that's filling, may be blamed when failing runs go round far more or less often. For runs
+  that leave early, it has to be true at over about a tenth of a run's visits, as a long header is.
+  One that's true just once, such as a title or the loop's ending, is only blamed that way within the
+  limits below.
 - If sampling is so sparse that no run samples a site twice, as with 5 rounds at `--one-in 1000`, the
   reports can't tell a loop from a site that's visited once. A title may then be blamed for an early
   crash. Denser sampling clears it.
@@ -66,7 +68,8 @@ Loops have these limits:
 - A condition that changes how long its loop is can skew which runs get sampled. That's allowed for
   by an estimate, which can go wrong where the short runs are hardly ever sampled, or are mixed with
   far longer ones. An innocent condition may then be blamed, or a cause that fails only some of its
-  runs go unnamed. At `--one-in 1` there's no skew.
+  runs go unnamed. So may a cause whose runs are nearly the only ones long enough to be sampled. At
+  `--one-in 1` there's no skew.
 - If failing runs go round a loop 100 times as often, it takes about 100 passing runs to match one
   of them. So a rare cause that makes its own loop far longer may need more `--runs`.
 
@@ -89,7 +92,8 @@ A program has one instruction on each line, and starts at `fn main()`. Put space
 
 A run passes if main returns. It fails on a bad index, a division by zero, a failed check, an `input`
 below 1, a full stack, or after `--max-steps` instructions. The arrays have 65,536 words in all, and
-so does the stack.
+so does the stack. A call takes a word of it for each of the function's variables, and for each
+different number in its text. Reaching the end of a function counts as a `return` instruction.
 
 ## What's proved
 These hold for any reports, whenever the command gets as far as printing. The scoring that they speak
@@ -110,8 +114,8 @@ of is the statistics in src/evidence.stet.
   has the best score of its round, and a tie goes to the earlier site and then the narrower condition.
   The search ends only when the scoring blames no candidate.
 - Among the reports of its round, those that saw a suspect true fail more often than all that sampled
-  its site. So a condition gets no blame if it's true in every run that sampled it, or if only failing
-  runs did.
+  its site. So a condition gets no blame if every run that sampled its site saw it true, or if no
+  passing run sampled that site.
 
 **Failures**
 - Each failing run goes to the first suspect that its own report saw true, and is unexplained just
@@ -122,9 +126,9 @@ of is the statistics in src/evidence.stet.
   they add up to the number of those runs.
 
 ## What's only tested
-- The scoring. It's proved never to blame a condition that doesn't raise the chance of failure, but
-  not to blame one that does, nor that its estimate is right, nor that it withholds blame in the right
-  cases. Its limits are tested on worked examples.
+- The scoring. It's proved that a suspect's runs failed more often in the reports, but luck or skewed
+  sampling can do that for an innocent condition. That the scoring clears those, that it blames real
+  causes, and that its estimate is right are only tested. Its limits are tested on worked examples.
 - The rest of the summary: that each list of crash lines stands under the right heading, and the
   numbers in those headings, are read back from drawn summaries. The percentages, the conditions'
   words and the runners-up are tested on worked examples, as is that the command prints it all.
