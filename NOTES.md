@@ -1,21 +1,11 @@
 # Notes
 
 ## Open questions
-1. When sparse reports can't tell a cause from an effect of a loop's length, is it better to name
-   it or to say nothing? Today it's mostly withheld, without a word. README.md lists where that hides
-   a real cause, and where an innocent condition is still blamed. The other way is to print it as
-   doubtful, with advice to sample more densely.
-2. Should a rise be rounded down? It's rounded to the nearest, as the given cases have it, so a rise of
-   0.16 points can print as "0.2 points or more". Rounding down would change those cases.
-3. Should the numbers in a function's text take room on the stack? They do, so a `main` that only
-   fills a table with 40,000 different values fails every run with a stack overflow, and recursion
-   overflows sooner than its variables would suggest.
-4. Should `--budget` be a hard limit? It's an average that the pilot sets. A hang in 1 run of 5,000
-   took `--budget 2` to between 11 and 21 samples a run. A cap would make the sampling unfair.
+None.
 
 ## Rules that must always hold
-1. Every failure is counted once: those assigned to the suspects and those left unexplained add up
-   to the total.
+1. Every failure is counted once: in each batch, those assigned to the suspects and those left
+   unexplained add up to that batch's total.
 2. A condition that a run didn't sample is unknown. It never counts as true or false there, the
    run is in none of the site's printed counts or rises, and its failure is never assigned there. The
    site's sampling rate, and how many runs missed it, may withhold blame, but never give it.
@@ -31,6 +21,11 @@
    commoner bug stops runs before it. README.md gives the limits where sampling is sparse.
 9. About 1 round in 100, at most, blames any innocent condition by luck. That includes one that's
    the same at every visit of a run.
+10. The first summary is exactly the same with or without a follow-up, and no run is in both batches.
+11. A follow-up misses no visit to a watched site, and samples and blames no other site. So each of its
+    failures goes to the first suspect that was really true in that run.
+12. Every first suspect gets one verdict, from the follow-up's runs alone. It's never confirmed, or
+    called the same bug as another, unless it deserved blame there.
 
 ## Other rules
 - A condition passes the test of luck if it's seen true in more of the failing runs than of the
@@ -52,6 +47,8 @@
   sampled twice.
 - To be blamed, its rise also has to be a whole percentage point, or a tenth of the chance that it
   starts from.
+- A condition whose blame is withheld isn't printed. A follow-up watches its site.
+- A rise is printed rounded to the nearest, so 0.16 points is "0.2 points or more".
 - Ranking uses the low end of the estimated rise, so 5 failures in 5 runs don't outrank 990 in 1,000.
 - The passing runs in which a suspect was seen true are set aside with its failures. Otherwise its
   opposite would be blamed for the next bug.
@@ -60,5 +57,8 @@
   blame when its runs were set aside.
 - The budget is for an average run, as the pilot measured it. A site that the pilot never reached is
   sampled at every visit. The pilot isn't counted in the summary.
+- In a follow-up, only the watched sites' conditions are candidates, so the test of luck asks for less.
+- The first summary is printed before the follow-up's runs begin.
+- A mistake in the program's text is reported before a `--watch` line that has no site.
 - A report's size in the summary counts its packed samples, and not how the run ended.
 - Division rounds toward zero, and a remainder has the dividend's sign.
