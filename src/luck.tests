@@ -131,7 +131,8 @@ fn false_alarms(habit: Habit, lengths: Lengths, periods: [Period; 6]) -> Int {
       )
     })
 
-    alarms += Int(not diagnose(sites_of(mixed_kinds), periods, reports).suspects.is_empty())
+    diagnosis = diagnose(sites_of(mixed_kinds), periods.map(period => some(period)), reports)
+    alarms += Int(not diagnosis.suspects.is_empty())
   }
 
   alarms

@@ -31,11 +31,20 @@ pub spec fn blamed(suspects: [Suspect]) -> List<Condition> {
   suspects.map(suspect => suspect.condition)
 }
 
+pub spec fn period_at(periods: [Period?], site: Int) -> Period? {
+  if 0 <= site < periods.size { periods[site] } else { none }
+}
+
+// Every condition of every site that was being sampled.
+pub spec fn candidates_at(sites: [Site], periods: [Period?]) -> List<Condition> {
+  conditions.list(sites).filter(condition => period_at(periods, condition.site) is not none)
+}
+
 // The period of the condition's site, and a plain count of the reports that have no sample of it.
-spec fn sampling_of(condition: Condition, periods: [Period], reports: [Report]) -> Sampling {
+spec fn sampling_of(condition: Condition, periods: [Period?], reports: [Report]) -> Sampling {
   opaque
   Sampling {
-    period: periods.get(Int(condition.site)) else 1,
+    period: period_at(periods, condition.site) else 1,
     missed: Split {
       failed: reports.count(
         report => not condition.is_sampled(report) and report.crash is not none
@@ -50,7 +59,7 @@ spec fn has_rise(
   condition: Condition,
   rise: Int?,
   candidates: Size,
-  periods: [Period],
+  periods: [Period?],
   reports: [Report],
 ) -> Bool {
   opaque
@@ -66,7 +75,7 @@ spec fn has_rise(
 spec fn is_best(
   suspect: Suspect,
   candidates: [Condition],
-  periods: [Period],
+  periods: [Period?],
   reports: [Report],
 ) -> Bool {
   opaque
@@ -132,7 +141,7 @@ fn strongest(rises: [Int?]) -> Size? {
   best?.0
 }
 
-fn rise_of(pool: Pool, condition: Condition, candidates: Size, periods: [Period]) -> Int? {
+fn rise_of(pool: Pool, condition: Condition, candidates: Size, periods: [Period?]) -> Int? {
   claim has_rise(condition, result, candidates, periods, pool.left())
 
   evidence = pool.evidence(condition)
@@ -143,13 +152,14 @@ fn rise_of(pool: Pool, condition: Condition, candidates: Size, periods: [Period]
   }
 
   missed = pool.runs().without(evidence.seen)
-  sampling = Sampling { period: periods[condition.site], missed }
+  period = periods[condition.site] else panic("a candidate's site has a period")
+  sampling = Sampling { period, missed }
   proof counting.counts_runs(evidence, pool.left(), condition)
   prove sampling == sampling_of(condition, periods, pool.left())
   evidence.blame(candidates, sampling)
 }
 
-fn rises_of(candidates: [Condition], periods: [Period], pool: Pool) -> List<Int?> {
+fn rises_of(candidates: [Condition], periods: [Period?], pool: Pool) -> List<Int?> {
   claim result.size == candidates.size
   claim every at, condition in candidates {
     has_rise(condition, result[at], candidates.size, periods, pool.left())
@@ -183,8 +193,9 @@ fn runners_up_to(
   best
 }
 
-// `periods` has the one at which each site was sampled.
-pub fn diagnose(sites: [Site], periods: [Period], reports: [Report]) -> Diagnosis {
+// `periods` has the one at which each site was sampled. A site with none has no candidates, so it
+// doesn't make the test of luck any harder for the others.
+pub fn diagnose(sites: [Site], periods: [Period?], reports: [Report]) -> Diagnosis {
   require periods.size == sites.size
 
   // The failures add up, and each failing run is in exactly one of the lists.
@@ -234,23 +245,23 @@ pub fn diagnose(sites: [Site], periods: [Period], reports: [Report]) -> Diagnosi
   claim every round, suspect in result.suspects {
     is_best(
       suspect,
-      conditions.list(sites),
+      candidates_at(sites, periods),
       periods,
       left_by(blamed(result.suspects)[..round], reports),
     )
   }
 
-  claim every condition in conditions.list(sites) {
+  claim every condition in candidates_at(sites, periods) {
     has_rise(
       condition,
       none,
-      conditions.list(sites).size,
+      candidates_at(sites, periods).size,
       periods,
       left_by(blamed(result.suspects), reports),
     )
   }
 
-  candidates = conditions.list(sites)
+  candidates = conditions.list(sites).filter(condition => periods[condition.site] is not none)
   var pool = Pool(sites.size, reports), suspects = List<Suspect>()
   var rises = rises_of(candidates, periods, pool)
   loop {

@@ -79,23 +79,25 @@ test "with no runs, no failures or no passes, there are no suspects" {
 type Copies = Int where 1 <= it <= 40
 type Groups = List<(model.Run, Copies)> where it.size <= 8
 
-fn plain_blame(runs: [model.Run], condition: Condition, periods: [Period]) -> Int? {
-  Condition { site, outcomes, .. } = condition
-  sampling = Sampling { period: periods[site], missed: plain_missed(runs, site) }
-  plain_evidence(runs, site, outcomes).blame(10, sampling)
+// The first two sites have two conditions each, and the third has six.
+fn candidate_count(periods: [Period?]) -> Size {
+  [0, 0, 1, 1, 2, 2, 2, 2, 2, 2].count(site => periods[site] is not none)
 }
 
-test "each suspect is the best by a fresh count of the runs that are left" (
-  groups: Groups,
-  periods: [Period; 3],
-) {
+fn plain_blame(runs: [model.Run], condition: Condition, periods: [Period?]) -> Int? {
+  Condition { site, outcomes, .. } = condition
+  sampling = Sampling { period: try periods[site], missed: plain_missed(runs, site) }
+  plain_evidence(runs, site, outcomes).blame(candidate_count(periods), sampling)
+}
+
+fn expect_fresh_counts(groups: Groups, periods: [Period?]) {
   var left = groups.flat_map(((run, copies)) => List.filled(copies, run))
   diagnosis = diagnose(three_sites, periods, left.map(run => run.report()))
   candidates = conditions.list(three_sites)
   for suspect in diagnosis.suspects {
     Condition { site, outcomes, .. } = suspect.condition
     expect suspect.evidence == plain_evidence(left, site, outcomes)
-    expect suspect.evidence.rise(10) == suspect.rise
+    expect suspect.evidence.rise(candidate_count(periods)) == suspect.rise
     expect plain_blame(left, suspect.condition, periods) == suspect.rise
     for other in candidates {
       expect (plain_blame(left, other, periods) else 0) <= suspect.rise
@@ -107,4 +109,22 @@ test "each suspect is the best by a fresh count of the runs that are left" (
 
   expect diagnosis.unexplained.size == left.count(run => run.failed)
   for other in candidates { expect plain_blame(left, other, periods) is none }
+}
+
+test "each suspect is the best by a fresh count of the runs that are left" (
+  groups: Groups,
+  periods: [Period; 3],
+) {
+  expect_fresh_counts(groups, periods.map(period => some(period)))
+}
+
+test "a site with no period is never blamed" (groups: Groups, periods: [Period?; 3]) {
+  expect_fresh_counts(groups, periods)
+}
+
+test "only the sites that have a period count in the test of luck" {
+  runs = times(5, true, [[1], [], []]) + times(4, false, [[0], [], []])
+  reports = runs.map(run => run.report())
+  expect diagnose(three_sites, [1, 1, 1], reports).suspects.is_empty()
+  expect diagnose(three_sites, [1, none, none], reports).suspects.size == 1
 }

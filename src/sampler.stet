@@ -11,8 +11,11 @@ import ./report { Report, Sighting }
 // A site is sampled at one visit in this many, on average.
 pub type Period = Int where it >= 1
 
-// The chance of skipping a visit is exp(1 / scale).
-data Meter { scale: F64, counts: [Size; 3] = [0; 3] }
+// No simulation makes this many visits, so a longer countdown would act just the same.
+const max_skips = 1 << 56
+
+// The chance of skipping a visit is exp(1 / scale). With no scale, every visit is skipped.
+data Meter { scale: F64?, counts: [Size; 3] = [0; 3] }
 
 pub type Sampler {
   rng: random.Rng,
@@ -32,20 +35,22 @@ pub spec fn Sampler.count(self, site: Int, outcome: Outcome) -> Int {
   if 0 <= site < @meters.size { @meters[site].counts[outcome] } else { 0 }
 }
 
-fn draw_skips(edit rng: random.Rng, scale: F64) -> Size {
-  if scale == 0.0 { return 0 }
+fn scale_of(period: Period) -> F64 { 1.0 / (-1.0 / F64(period)).log1p() }
 
-  // No simulation makes 2^56 visits, so a longer countdown would act just the same.
-  ((1.0 - rng.float()).ln() * scale).floor().to_int_clamped(0, 1 << 56)
+fn draw_skips(edit rng: random.Rng, meter: Meter) -> Size {
+  scale = meter.scale else return max_skips
+  if scale == 0.0 { return 0 }
+  ((1.0 - rng.float()).ln() * scale).floor().to_int_clamped(0, max_skips)
 }
 
-pub fn Sampler.new(periods: [Period], take rng: random.Rng) -> Sampler {
+// A site that has no period is never sampled.
+pub fn Sampler.new(periods: [Period?], take rng: random.Rng) -> Sampler {
   claim every site: SiteId {
     every outcome: Outcome { result.count(site, outcome) == 0 }
   }
 
-  meters = periods.map(period => Meter { scale: 1.0 / (-1.0 / F64(period)).log1p() })
-  skips = meters.map(meter => draw_skips(edit rng, meter.scale))
+  meters = periods.map(period => Meter { scale: period.map(scale_of) })
+  skips = meters.map(meter => draw_skips(edit rng, meter))
   Sampler { rng, skips, meters }
 }
 
@@ -75,7 +80,7 @@ fn Sampler.sample(edit self, site: SiteId, outcome: Outcome) {
   if meter.counts == [0; 3] { @sampled.push(site) }
   meter.counts[outcome] += 1
   @samples += 1
-  @skips[site] = draw_skips(edit @rng, meter.scale)
+  @skips[site] = draw_skips(edit @rng, meter)
 }
 
 // Ends a run. The countdowns carry on into the next, which is fair because what's left of a

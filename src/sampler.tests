@@ -63,3 +63,13 @@ test "the longest period samples nothing" {
   for _ in 0..1000 { sampler.visit(0, 0) }
   expect sampler.finish_run(none).sightings().is_empty()
 }
+
+test "a site with no period is never sampled, and one beside it misses nothing" (seed: Int) {
+  var sampler = Sampler([none, 1], random.new(seed))
+  for _ in 0..1000 {
+    sampler.visit(0, 0)
+    sampler.visit(1, 2)
+  }
+
+  expect sampler.finish_run(none).sightings() == [Sighting { site: 1, counts: [0, 0, 1000] }]
+}

@@ -18,7 +18,7 @@ pub data Setup { runs: Size, seed: Int, max_steps: Size }
 pub data Simulation { reports: List<Report> = [], samples: Int = 0, visits: Int = 0 }
 
 // Inputs and countdowns come from different streams, so a run does the same however it's sampled.
-fn simulate_batch(program: Program, periods: [Period], setup: Setup, batch: Int) -> Simulation {
+fn simulate_batch(program: Program, periods: [Period?], setup: Setup, batch: Int) -> Simulation {
   var machine = Machine.new(), sampler = Sampler(periods, random.stream(setup.seed, 2 * batch + 1))
   var reports = List<Report>(), visits = 0
   first = batch * batch_runs
@@ -35,8 +35,8 @@ fn simulate_batch(program: Program, periods: [Period], setup: Setup, batch: Int)
   Simulation { reports, samples: sampler.samples, visits }
 }
 
-// `periods` has one for each of the program's sites.
-pub fn simulate_runs(program: Program, periods: [Period], setup: Setup) -> Simulation {
+// `periods` has one for each of the program's sites, or none for a site that isn't to be sampled.
+pub fn simulate_runs(program: Program, periods: [Period?], setup: Setup) -> Simulation {
   require periods.size == program.sites.size
 
   batches = parallel.filled_by(
@@ -55,14 +55,14 @@ pub fn simulate_runs(program: Program, periods: [Period], setup: Setup) -> Simul
   all
 }
 
-pub fn uniform_periods(program: Program, period: Period) -> List<Period> {
+pub fn uniform_periods(program: Program, period: Period) -> List<Period?> {
   List.filled(program.sites.size, period)
 }
 
 // Gives busy sites long periods and quiet sites short ones, so that an average run takes at most
 // about `budget` samples. Nearly all visits are in hot loops, and one period for all would almost
 // never see a branch that a run takes only once.
-pub fn tuned_periods(program: Program, setup: Setup, budget: u32) -> List<Period> {
+pub fn tuned_periods(program: Program, setup: Setup, budget: u32) -> List<Period?> {
   require setup.runs > 0, budget > 0
 
   pilot = Setup { ..setup, runs: min(setup.runs, pilot_runs) }
@@ -71,7 +71,7 @@ pub fn tuned_periods(program: Program, setup: Setup, budget: u32) -> List<Period
     for sighting in report.sightings() { visits[sighting.site] += sighting.samples() }
   }
 
-  share_budget(visits, pilot.runs * Int(budget))
+  share_budget(visits, pilot.runs * Int(budget)).map(period => some(period))
 }
 
 // Each site gets an equal share of the samples, and what a quiet site can't use goes to the others.
