@@ -12,7 +12,8 @@ const batch_runs = 256
 // The number of runs that are watched in full to choose the periods.
 const pilot_runs = 1000
 
-pub data Setup { runs: Size, seed: Int, max_steps: Size }
+// A run's inputs depend on its number, and `first_run` is the number of the first one to be made.
+pub data Setup { runs: Size, seed: Int, max_steps: Size, first_run: Size = 0 }
 
 // `visits` is how many samples there would be if nothing were skipped.
 pub data Simulation { reports: List<Report> = [], samples: Int = 0, visits: Int = 0 }
@@ -23,7 +24,7 @@ fn simulate_batch(program: Program, periods: [Period?], setup: Setup, batch: Int
   var reports = List<Report>(), visits = 0
   first = batch * batch_runs
   for run in first..min(first + batch_runs, setup.runs) {
-    inputs = random.stream(setup.seed, 2 * run)
+    inputs = random.stream(setup.seed, 2 * (setup.first_run + run))
     crash = machine.run(program, setup.max_steps, inputs, (site, outcome) => {
       visits += 1
       sampler.visit(site, outcome)

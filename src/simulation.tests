@@ -48,6 +48,17 @@ test "a seed gives the same runs however many are asked for, and another seed gi
   expect longest[0] != longest[256]
 }
 
+test "later runs are those that a longer simulation would have added, at just the sites asked for" {
+  whole = simulated(1, runs: 600).reports
+  first_run: Size = each(1, 255, 256, 300, 599)
+  setup = Setup { runs: 600 - first_run, seed: 1, max_steps: 9999, first_run }
+  later = simulate_runs(assembler.assemble(looping), [1, none, 1], setup)
+  expect later.visits == simulated(1, runs: 600).visits - simulated(1, runs: first_run).visits
+  expect later.reports.map(report => report.crash) == whole[first_run..].map(report => report.crash)
+  expect later.reports.map(report => report.sightings())
+    == whole[first_run..].map(report => report.sightings().filter(seen => seen.site != 1))
+}
+
 test "busy sites get long periods, and quiet or unreached ones are always sampled" {
   program = assembler.assemble("""
     fn main()
