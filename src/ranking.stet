@@ -25,7 +25,15 @@ pub data RunnerUp { condition: Condition, rise: Int }
 
 const max_runners_up = 3
 
-pub data Diagnosis { suspects: List<Suspect>, unexplained: List<Run> }
+// The conditions that deserved blame in one round, and those that would have but for their site's
+// period and the runs that missed it.
+pub data Round { deserving: List<Condition>, withheld: List<Condition> }
+
+// There's a round for each suspect, and then the last, which found nothing.
+pub data Diagnosis { suspects: List<Suspect>, unexplained: List<Run>, rounds: List<Round> }
+
+// How a condition fared in a round. It only has a rise if it deserves blame.
+data Score { rise: Int?, is_withheld: Bool }
 
 pub spec fn blamed(suspects: [Suspect]) -> List<Condition> {
   suspects.map(suspect => suspect.condition)
@@ -117,23 +125,23 @@ proof fn rise_is_real(evidence: Evidence, condition: Condition, reports: [Report
 }
 
 // Returns the position of the greatest rise, and the first of them if there's a tie.
-fn strongest(rises: [Int?]) -> Size? {
-  claim (result is none) == rises.all(rise => rise is none)
+fn strongest(scores: [Score]) -> Size? {
+  claim (result is none) == scores.all(score => score.rise is none)
   claim if result is some(best) {
-    best < rises.size and rises[best] is some(top) and every at in 0..rises.size {
-      if rises[at] is some(rise) { rise < top or (rise == top and best <= at) }
+    best < scores.size and scores[best].rise is some(top) and every at in 0..scores.size {
+      if scores[at].rise is some(rise) { rise < top or (rise == top and best <= at) }
     }
   }
 
   var best: (Size, Int)? = none
-  for at, candidate in rises {
+  for at, score in scores {
     invariant if best is some((first, top)) {
-      first < at and rises[first] == top and every other in 0..at {
-        if rises[other] is some(rise) { rise < top or (rise == top and first <= other) }
+      first < at and scores[first].rise == top and every other in 0..at {
+        if scores[other].rise is some(rise) { rise < top or (rise == top and first <= other) }
       }
     }
 
-    rise = candidate else continue
+    rise = score.rise else continue
     if best is some((_, top)) and top >= rise { continue }
     best = (at, rise)
   }
@@ -141,8 +149,8 @@ fn strongest(rises: [Int?]) -> Size? {
   best?.0
 }
 
-fn rise_of(pool: Pool, condition: Condition, candidates: Size, periods: [Period?]) -> Int? {
-  claim has_rise(condition, result, candidates, periods, pool.left())
+fn score_of(pool: Pool, condition: Condition, candidates: Size, periods: [Period?]) -> Score {
+  claim has_rise(condition, result.rise, candidates, periods, pool.left())
 
   evidence = pool.evidence(condition)
   prove every other: Evidence {
@@ -156,16 +164,27 @@ fn rise_of(pool: Pool, condition: Condition, candidates: Size, periods: [Period?
   sampling = Sampling { period, missed }
   proof counting.counts_runs(evidence, pool.left(), condition)
   prove sampling == sampling_of(condition, periods, pool.left())
-  evidence.blame(candidates, sampling)
+  rise = evidence.blame(candidates, sampling)
+  Score { rise, is_withheld: rise is none and evidence.rise(candidates) is not none }
 }
 
-fn rises_of(candidates: [Condition], periods: [Period?], pool: Pool) -> List<Int?> {
+fn scores_of(candidates: [Condition], periods: [Period?], pool: Pool) -> List<Score> {
   claim result.size == candidates.size
   claim every at, condition in candidates {
-    has_rise(condition, result[at], candidates.size, periods, pool.left())
+    has_rise(condition, result[at].rise, candidates.size, periods, pool.left())
   }
 
-  parallel.map(candidates, condition => rise_of(pool, condition, candidates.size, periods))
+  parallel.map(candidates, condition => score_of(pool, condition, candidates.size, periods))
+}
+
+fn round_of(candidates: [Condition], scores: [Score]) -> Round {
+  var deserving = List<Condition>(), withheld = List<Condition>()
+  for at, condition in candidates {
+    if scores[at].rise is not none { deserving.push(condition) }
+    if scores[at].is_withheld { withheld.push(condition) }
+  }
+
+  Round { deserving, withheld }
 }
 
 // Returns the best of the conditions that lost their blame when the suspect's runs were set aside,
@@ -173,12 +192,12 @@ fn rises_of(candidates: [Condition], periods: [Period?], pool: Pool) -> List<Int
 fn runners_up_to(
   suspect: Condition,
   candidates: [Condition],
-  before: [Int?],
-  after: [Int?],
+  before: [Score],
+  after: [Score],
 ) -> List<RunnerUp> {
   var cleared = List<RunnerUp>()
   for at, condition in candidates {
-    if before[at] is some(rise) and after[at] is none and condition.site != suspect.site {
+    if before[at].rise is some(rise) and after[at].rise is none and condition.site != suspect.site {
       cleared.push(RunnerUp { condition, rise })
     }
   }
@@ -263,7 +282,7 @@ pub fn diagnose(sites: [Site], periods: [Period?], reports: [Report]) -> Diagnos
 
   candidates = conditions.list(sites).filter(condition => periods[condition.site] is not none)
   var pool = Pool(sites.size, reports), suspects = List<Suspect>()
-  var rises = rises_of(candidates, periods, pool)
+  var scores = scores_of(candidates, periods, pool), rounds = List<Round>()
   loop {
     invariant every run: Int {
       suspects.sum(suspect => suspect.failures.count(each => each == run))
@@ -290,13 +309,14 @@ pub fn diagnose(sites: [Site], periods: [Period?], reports: [Report]) -> Diagnos
       fails_more_when_true(suspect.condition, left_by(pool.blamed[..round], reports))
     }
 
-    // The rises always belong to the runs that are now left.
-    invariant rises.size == candidates.size and every at, condition in candidates {
-      has_rise(condition, rises[at], candidates.size, periods, pool.left())
+    // The scores always belong to the runs that are now left.
+    invariant scores.size == candidates.size and every at, condition in candidates {
+      has_rise(condition, scores[at].rise, candidates.size, periods, pool.left())
     }
 
-    best = strongest(rises) else break
-    rise = rises[best] else panic("the strongest has a rise")
+    rounds.push(round_of(candidates, scores))
+    best = strongest(scores) else break
+    rise = scores[best].rise else panic("the strongest has a rise")
     condition = candidates[best]
     evidence = pool.evidence(condition)
     proof rise_is_real(evidence, condition, pool.left())
@@ -304,10 +324,10 @@ pub fn diagnose(sites: [Site], periods: [Period?], reports: [Report]) -> Diagnos
     proof explained_are_counted(condition, pool.blamed, reports)
     failures = pool.set_aside(condition)
     prove failures.size == evidence.held.failed > 0
-    before = replace(edit rises, rises_of(candidates, periods, pool))
-    runners_up = runners_up_to(condition, candidates, before, rises)
+    before = replace(edit scores, scores_of(candidates, periods, pool))
+    runners_up = runners_up_to(condition, candidates, before, scores)
     suspects.push(Suspect { condition, evidence, rise, failures, runners_up })
   }
 
-  Diagnosis { suspects, unexplained: pool.failing }
+  Diagnosis { suspects, unexplained: pool.failing, rounds }
 }

@@ -69,6 +69,19 @@ test "a tie goes to the earlier line, and a failure with two causes is counted o
   expect verdict(runs) == (["a is true: 60", "b is true: 50"], 0)
 }
 
+test "each round keeps what deserved blame in it, and what had its blame withheld" {
+  // `b` looks like a title in a loop that failing runs leave early, or else never reach.
+  runs = times(400, true, [[1], [], []])
+    + times(30, true, [[0], [1], []])
+    + times(3000, true, [[0], [], []])
+    + times(30, false, [[0], [1, 0], []])
+    + times(3000, false, [[0], [0, 0], []])
+  rounds = diagnose(three_sites, [1, 100, 1], runs.map(run => run.report())).rounds
+  expect rounds.map(round => round.deserving.map(each => each.text)) == [["a is true"], []]
+  expect rounds.map(round => round.withheld.map(each => each.text))
+    == [["b is true"], ["b is true"]]
+}
+
 test "with no runs, no failures or no passes, there are no suspects" {
   expect verdict([]) == ([], 0)
   expect verdict(times(50, false, [[0], [], []]) + times(50, false, [[1], [], []])) == ([], 0)
@@ -90,12 +103,23 @@ fn plain_blame(runs: [model.Run], condition: Condition, periods: [Period?]) -> I
   plain_evidence(runs, site, outcomes).blame(candidate_count(periods), sampling)
 }
 
+fn plain_round(runs: [model.Run], periods: [Period?]) -> Round {
+  candidates = conditions.list(three_sites)
+  deserving = candidates.filter(condition => plain_blame(runs, condition, periods) is not none)
+
+  // At a period of 1, nothing is withheld.
+  dense = periods.map(period => period.map(_ => Period(1)))
+  if_dense = candidates.filter(condition => plain_blame(runs, condition, dense) is not none)
+  Round { deserving, withheld: if_dense.filter(condition => not deserving.has(condition)) }
+}
+
 fn expect_fresh_counts(groups: Groups, periods: [Period?]) {
   var left = groups.flat_map(((run, copies)) => List.filled(copies, run))
   diagnosis = diagnose(three_sites, periods, left.map(run => run.report()))
   candidates = conditions.list(three_sites)
-  for suspect in diagnosis.suspects {
+  for round, suspect in diagnosis.suspects {
     Condition { site, outcomes, .. } = suspect.condition
+    expect diagnosis.rounds[round] == plain_round(left, periods)
     expect suspect.evidence == plain_evidence(left, site, outcomes)
     expect suspect.evidence.rise(candidate_count(periods)) == suspect.rise
     expect plain_blame(left, suspect.condition, periods) == suspect.rise
@@ -107,6 +131,7 @@ fn expect_fresh_counts(groups: Groups, periods: [Period?]) {
     left.retain(run => not run.found_true(site, outcomes))
   }
 
+  expect diagnosis.rounds[diagnosis.suspects.size..] == [plain_round(left, periods)]
   expect diagnosis.unexplained.size == left.count(run => run.failed)
   for other in candidates { expect plain_blame(left, other, periods) is none }
 }
