@@ -3,8 +3,9 @@ import cli
 import io
 import system
 import ./assembler
+import ./follow_up
 import ./program { Program }
-import ./ranking
+import ./ranking { Diagnosis }
 import ./sampler { Period }
 import ./simulation { Setup }
 import ./source
@@ -24,6 +25,7 @@ data Options {
   one_in: Period?,             // sample one visit in N at every site, in place of a budget
   max_steps: Count = 100_000,  // a run that needs more instructions than this fails as a hang
   seed: Int = 1,               // chooses the runs' inputs and the countdowns
+  follow_up: Count?,           // then make N more runs, sampling every visit to the promising sites
 } where budget is none or one_in is none, "--budget and --one-in can't be used together"
 
 Options is cli.Cli { program as "PROGRAM", runs as "-n --runs" }
@@ -31,6 +33,28 @@ Options is cli.Cli { program as "PROGRAM", runs as "-n --runs" }
 fn load(file: cli.File?) -> Program {
   named = file else return assembler.assemble(sample_program.utf8() else panic("it's ASCII"))
   assembler.assemble(io.read_text(named.path()))
+}
+
+fn print(text: Str) { io.with_stdout(add => add(text)) }
+
+// Prints the first summary, and returns its diagnosis. The reports aren't kept for a follow-up.
+fn first_batch(program: Program, setup: Setup, options: Options) -> Diagnosis {
+  periods = match options.one_in {
+    some(period) => simulation.uniform_periods(program, period)
+    none => simulation.tuned_periods(program, setup, u32(options.budget else default_budget))
+  }
+
+  simulated = simulation.simulate_runs(program, periods, setup)
+  diagnosis = ranking.diagnose(program.sites, periods, simulated.reports)
+  print(summary.describe(program.sites, simulated, diagnosis))
+  diagnosis
+}
+
+fn locate_bugs(program: Program, options: Options) {
+  setup = Setup { runs: options.runs, seed: options.seed, max_steps: options.max_steps }
+  first = first_batch(program, setup, options)
+  runs = options.follow_up else return
+  print(summary.describe_follow_up(program.sites, follow_up.run(program, setup, first, runs)))
 }
 
 fn main() -> u8 {
@@ -42,16 +66,7 @@ fn main() -> u8 {
     }
   }
 
-  setup = Setup { runs: options.runs, seed: options.seed, max_steps: options.max_steps }
-  periods = match options.one_in {
-    some(period) => simulation.uniform_periods(program, period)
-    none => simulation.tuned_periods(program, setup, u32(options.budget else default_budget))
-  }
-
-  simulated = simulation.simulate_runs(program, periods, setup)
-  diagnosis = ranking.diagnose(program.sites, periods, simulated.reports)
-  output = summary.describe(program.sites, simulated, diagnosis)
-  io.with_stdout(add => add(output)) catch e { return io.report(3, "bugloc: output was lost: {e}") }
+  locate_bugs(program, options) catch e { return io.report(3, "bugloc: output was lost: {e}") }
 
   0
 }

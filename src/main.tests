@@ -61,6 +61,37 @@ test "each option reaches the simulation" with scenarios {
   })
 }
 
+test "a follow-up leaves the first summary as it was, and makes the next runs" with scenarios {
+  with_tool(() => {
+    first = run_command("divider -n 400 --one-in 2").stdout
+    both = run_command("divider -n 400 --one-in 2 --follow-up 100").stdout
+    expect first.starts_with("400 runs: 312 passed and 88 failed.\n")
+    expect run_command("divider -n 500").stdout
+      .starts_with("500 runs: 395 passed and 105 failed.\n")
+    expect both.starts_with(
+      "{first}\nFollow-up on line 2:\n100 runs: 83 passed and 17 failed.\nSampled 100 of 100 visits"
+    )
+  })
+}
+
+test "with no site to watch, a follow-up makes no runs" with scenarios {
+  with_tool(() => {
+    expect run_command("sound -n 1 --follow-up 4294967295")
+      == CommandResult { stdout: run_command("sound -n 1").stdout + "\nNothing to follow up.\n" }
+  })
+}
+
+// Expects exit code 2, nothing on standard output, and a message that has these words.
+fn expect_refusal(command: Str, words: Str) {
+  refused = run_command(command)
+  expect refused.exit_code == 2 and refused.stdout == "" and refused.stderr.contains(words)
+}
+
+test "a follow-up has the range of --runs" with scenarios {
+  runs = each("0", "-1", "4294967296", "x")
+  with_tool(() => expect_refusal("divider --follow-up {runs}", "--follow-up"))
+}
+
 test "a mistake in the program exits with 1, and a wrong command line with 2" with scenarios {
   with_tool(() => {
     wrong = run_command("wrong")

@@ -1,6 +1,7 @@
 // Puts a simulation and its diagnosis into words.
 import ./conditions { Condition }
 import ./evidence { Split, certainty }
+import ./follow_up { FollowUp }
 import ./machine { Crash }
 import ./pool { Run }
 import ./program { Site }
@@ -169,4 +170,12 @@ pub fn describe(sites: [Site], simulation: Simulation, diagnosis: Diagnosis) -> 
   }
 
   overview(sites, simulation) + out + totals(reports, diagnosis)
+}
+
+pub fn describe_follow_up(sites: [Site], follow_up: FollowUp?) -> Text {
+  second = follow_up else return "\nNothing to follow up.\n"
+  lines = second.watched.map(site => sites[site].line).sorted()
+  noun = if lines.size == 1 { "line" } else { "lines" }
+  "\nFollow-up on {noun} {lines.map(line => "{line}").join(", ")}:\n"
+    + describe(sites, second.simulation, second.diagnosis)
 }
