@@ -6,8 +6,8 @@ import ./simulation { Setup, Simulation }
 
 pub data FollowUp { watched: Set<SiteId>, simulation: Simulation, diagnosis: Diagnosis }
 
-fn watched_sites(first: Diagnosis) -> Set<SiteId> {
-  var watched = Set<SiteId>()
+fn watched_sites(first: Diagnosis, hunches: [SiteId]) -> Set<SiteId> {
+  var watched = Set.of(hunches)
   for suspect in first.suspects {
     watched.add(suspect.condition.site)
     for other in suspect.runners_up { watched.add(other.condition.site) }
@@ -26,8 +26,14 @@ fn periods_for(watched: Set<SiteId>, site_count: Size) -> List<Period?> {
 
 // Makes this many more runs after those of `setup`, whose diagnosis was `first`. Returns none, and
 // makes no runs, if there's no site to watch.
-pub fn run(program: Program, setup: Setup, first: Diagnosis, runs: Size) -> FollowUp? {
-  watched = watched_sites(first)
+pub fn run(
+  program: Program,
+  setup: Setup,
+  first: Diagnosis,
+  hunches: [SiteId],
+  runs: Size,
+) -> FollowUp? {
+  watched = watched_sites(first, hunches)
   if watched.is_empty() { return none }
 
   periods = periods_for(watched, program.sites.size)

@@ -4,7 +4,7 @@ import io
 import system
 import ./assembler
 import ./follow_up
-import ./program { Program }
+import ./program { Program, SiteId }
 import ./ranking { Diagnosis }
 import ./sampler { Period }
 import ./simulation { Setup }
@@ -26,13 +26,24 @@ data Options {
   max_steps: Count = 100_000,  // a run that needs more instructions than this fails as a hang
   seed: Int = 1,               // chooses the runs' inputs and the countdowns
   follow_up: Count?,           // then make N more runs, sampling every visit to the promising sites
-} where budget is none or one_in is none, "--budget and --one-in can't be used together"
+  watch: List<Int>,            // have the follow-up watch this line's branch or kept call too
+}
+  where budget is none or one_in is none, "--budget and --one-in can't be used together",
+    watch.is_empty() or follow_up is not none, "--watch needs --follow-up"
 
-Options is cli.Cli { program as "PROGRAM", runs as "-n --runs" }
+Options is cli.Cli {
+  program as "PROGRAM", runs as "-n --runs", watch as "--watch LINE"
+}
 
 fn load(file: cli.File?) -> Program {
   named = file else return assembler.assemble(sample_program.utf8() else panic("it's ASCII"))
   assembler.assemble(io.read_text(named.path()))
+}
+
+fn site_on(program: Program, line: Int) -> SiteId {
+  site = program.sites.find_where(site => site.line == line)
+    else fail cli.invalid("bugloc", "--watch: line {line} has no branch or kept call")
+  u32(site)
 }
 
 fn print(text: Str) { io.with_stdout(add => add(text)) }
@@ -50,11 +61,12 @@ fn first_batch(program: Program, setup: Setup, options: Options) -> Diagnosis {
   diagnosis
 }
 
-fn locate_bugs(program: Program, options: Options) {
+fn locate_bugs(program: Program, options: Options, hunches: [SiteId]) {
   setup = Setup { runs: options.runs, seed: options.seed, max_steps: options.max_steps }
   first = first_batch(program, setup, options)
   runs = options.follow_up else return
-  print(summary.describe_follow_up(program.sites, follow_up.run(program, setup, first, runs)))
+  second = follow_up.run(program, setup, first, hunches, runs)
+  print(summary.describe_follow_up(program.sites, second))
 }
 
 fn main() -> u8 {
@@ -66,7 +78,10 @@ fn main() -> u8 {
     }
   }
 
-  locate_bugs(program, options) catch e { return io.report(3, "bugloc: output was lost: {e}") }
+  hunches = options.watch.map(line => site_on(program, line)) catch e { return cli.report(e) }
+  locate_bugs(program, options, hunches) catch e {
+    return io.report(3, "bugloc: output was lost: {e}")
+  }
 
   0
 }

@@ -92,6 +92,36 @@ test "a follow-up has the range of --runs" with scenarios {
   with_tool(() => expect_refusal("divider --follow-up {runs}", "--follow-up"))
 }
 
+test "a watched line needs a follow-up, and a branch or a kept call" with scenarios {
+  with_tool(() => {
+    expect_refusal("divider --watch 2", "--watch needs --follow-up")
+    expect_refusal("divider --follow-up 1 --watch x", "--watch")
+    expect_refusal("--follow-up 100 --watch 10 --watch 15", "line 15 ")
+
+    // In the shop, these are a comment, a call that isn't kept, a label, a check and no line at
+    // all. So many runs would never end, so the refusal comes before them.
+    for line in [1, 8, 16, 75, 78, 0, -10] {
+      expect_refusal("-n 4294967295 --follow-up 1 --watch {line}", "line {line} ")
+    }
+  })
+}
+
+test "each watched line is named once, in order" with scenarios {
+  with_tool(() => {
+    expect run_command("-n 1 --follow-up 1 --watch 39 --watch 10 --watch 72 --watch 39").stdout
+      .contains("\n\nFollow-up on lines 10, 39, 72:\n1 run: ")
+    expect run_command("divider -n 400 --follow-up 1 --watch 2").stdout
+      .contains("\n\nFollow-up on line 2:\n1 run: ")
+  })
+}
+
+test "the help covers the follow-up's options" with scenarios {
+  with_tool(() => {
+    help = run_command("--help").stdout
+    expect help.contains("--follow-up N") and help.contains("--watch LINE")
+  })
+}
+
 test "a mistake in the program exits with 1, and a wrong command line with 2" with scenarios {
   with_tool(() => {
     wrong = run_command("wrong")

@@ -74,3 +74,27 @@ No suspect was seen true in 49 failures:
 
 Nothing to follow up.
 END
+
+# A hunch finds what they missed.
+expect_output hunch --runs 2000 --one-in 1000 --follow-up 2000 --watch 7 --watch 3 <<'END'
+2,000 runs: 1,951 passed and 49 failed.
+Sampled 4 of 4,000 visits to 2 sites, in 0.0 bytes a run.
+
+No suspect was seen true in 49 failures:
+          49  failed check at line 9
+
+49 unexplained = 49 failures
+
+Follow-up on lines 3, 7:
+2,000 runs: 1,957 passed and 43 failed.
+Sampled 4,000 of 4,000 visits to 2 sites, in 4.0 bytes a run.
+
+1. mode != 0 is false (line 3, in main)
+   Raises the chance of failure by 89.3 points or more:
+     from 2.1% (43 of 2,000 runs) where it was sampled
+     to 100.0% (43 of 43 runs) where it was seen true
+   Explains 43 failures:
+          43  failed check at line 9
+
+43 + 0 unexplained = 43 failures
+END
