@@ -1,0 +1,92 @@
+import ./model { plain_evidence }
+import ./program { Outcome, Site }
+
+const three_sites: List<Site> = [
+  Site { kind: :branch, line: 1, function: "main", text: "a" },
+  Site { kind: :branch, line: 2, function: "main", text: "b" },
+  Site { kind: :branch, line: 3, function: "main", text: "c" },
+]
+
+// Each run takes just the branches that are named, as in "ac".
+fn times(count: Size, failed: Bool, taken: Str) -> List<model.Run> {
+  samples: [List<Outcome>; 3] = [
+    [Int(taken.has('a'))],
+    [Int(taken.has('b'))],
+    [Int(taken.has('c'))],
+  ]
+  List.filled(count, model.Run { failed, samples })
+}
+
+// Returns the suspects, and the verdict on "c is true", once 10,000 runs that pass are added.
+fn verdict_on_c(runs: List<model.Run>) -> (List<Text>, Verdict) {
+  reports = (runs + times(10_000, false, "")).map(run => run.report())
+  diagnosis = ranking.diagnose(three_sites, [1; 3], reports)
+  suspects = diagnosis.suspects.map(suspect => suspect.condition.text)
+  (suspects, judge(conditions.list(three_sites)[4], diagnosis, reports))
+}
+
+test "a suspect is confirmed, even if an earlier one took most of its failures" {
+  runs = times(500, true, "ac") + times(100, true, "c") + times(50, false, "c")
+  expect verdict_on_c(runs) == (["a is true", "c is true"], :confirmed(1))
+}
+
+test "the same bug is that of the last round in which it deserved blame, and not the biggest" {
+  runs = times(500, true, "ac") + times(100, true, "bc") + times(500, false, "c")
+  expect verdict_on_c(runs) == (["a is true", "b is true"], :same_bug(1))
+}
+
+test "it's only the same bug if over half of its failures were taken" {
+  // What's left of `c` is no likelier to fail than any other run.
+  rest = times(100, true, "c") + times(500, false, "c") + times(2000, true, "")
+  expect verdict_on_c(times(101, true, "ac") + rest) == (["a is true"], :same_bug(0))
+  expect verdict_on_c(times(100, true, "ac") + rest)
+    == (["a is true"], :not_confirmed(Split { failed: 200, passed: 500 }))
+}
+
+test "what never deserved blame isn't the same bug, though a suspect took all of its failures" {
+  runs = times(450, true, "a") + times(50, true, "ac") + times(1100, false, "c")
+  expect verdict_on_c(runs) == (["a is true"], :not_confirmed(Split { failed: 50, passed: 1100 }))
+}
+
+test "it isn't confirmed by its opposite, or by no runs at all" {
+  expect verdict_on_c([]) == ([], :not_confirmed(Split {}))
+  expect verdict_on_c(times(10_000, true, "") + times(700, false, "c"))
+    == (["c is false"], :not_confirmed(Split { passed: 700 }))
+}
+
+// The ticket's words, on every sample of every run. Only the scoring and the suspects are borrowed.
+fn plain_verdict(condition: Condition, suspects: [Condition], runs: [model.Run]) -> Verdict {
+  if suspects.find(condition) is some(round) { return :confirmed(round) }
+  Condition { site, outcomes, .. } = condition
+  var verdict = Verdict.not_confirmed(plain_evidence(runs, site, outcomes).held)
+  unconfirmed = verdict
+  var left = copy runs
+  for round, suspect in suspects {
+    if plain_evidence(left, site, outcomes).rise(6) is not none {
+      held = left.filter(run => run.failed and run.found_true(site, outcomes))
+      taken = held.count(run => run.found_true(suspect.site, suspect.outcomes))
+      verdict = if taken > held.size - taken { :same_bug(round) } else { unconfirmed }
+    }
+
+    left.retain(run => not run.found_true(suspect.site, suspect.outcomes))
+  }
+
+  verdict
+}
+
+// How many runs fail and pass, for each set of branches that can be taken.
+type Copies = Int where 0 <= it <= 60
+
+test "each verdict is the one that a plain count of the runs gives" (kinds: [(Copies, Copies); 8]) {
+  var runs = times(200, false, "")
+  for at, taken in ["", "a", "b", "c", "ab", "ac", "bc", "abc"] {
+    runs += times(kinds[at].0, true, taken) + times(kinds[at].1, false, taken)
+  }
+
+  reports = runs.map(run => run.report())
+  diagnosis = ranking.diagnose(three_sites, [1; 3], reports)
+  suspects = diagnosis.suspects.map(suspect => suspect.condition)
+  for condition in conditions.list(three_sites) {
+    expect judge(condition, diagnosis, reports) == plain_verdict(condition, suspects, runs)
+  }
+}
