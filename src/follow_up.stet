@@ -1,10 +1,18 @@
 // A second batch of runs, which samples every visit to the promising sites and no others.
+import ./conditions { Condition }
 import ./program { Program, SiteId }
 import ./ranking { Diagnosis }
 import ./sampler { Period }
 import ./simulation { Setup, Simulation }
+import ./verdict { Verdict, judge }
 
-pub data FollowUp { watched: Set<SiteId>, simulation: Simulation, diagnosis: Diagnosis }
+// `verdicts` has one for each of the first batch's suspects, in their order.
+pub data FollowUp {
+  watched: Set<SiteId>,
+  simulation: Simulation,
+  diagnosis: Diagnosis,
+  verdicts: List<(Condition, Verdict)>,
+}
 
 fn watched_sites(first: Diagnosis, hunches: [SiteId]) -> Set<SiteId> {
   var watched = Set.of(hunches)
@@ -40,5 +48,9 @@ pub fn run(
   later = Setup { ..setup, runs, first_run: setup.first_run + setup.runs }
   simulated = simulation.simulate_runs(program, periods, later)
   diagnosis = ranking.diagnose(program.sites, periods, simulated.reports)
-  FollowUp { watched, simulation: simulated, diagnosis }
+  verdicts = first.suspects.map(
+    suspect => (suspect.condition, judge(suspect.condition, diagnosis, simulated.reports))
+  )
+
+  FollowUp { watched, simulation: simulated, diagnosis, verdicts }
 }

@@ -71,6 +71,14 @@ test "a follow-up leaves the first summary as it was, and makes the next runs" w
     expect both.starts_with(
       "{first}\nFollow-up on line 2:\n100 runs: 83 passed and 17 failed.\nSampled 100 of 100 visits"
     )
+
+    expect both.ends_with("""
+      17 + 0 unexplained = 17 failures
+
+      Verdicts on the first suspects:
+      1. pick() returns == 0 (line 2, in main): confirmed as follow-up suspect 1
+
+      """)
   })
 }
 

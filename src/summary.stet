@@ -8,6 +8,7 @@ import ./program { Site }
 import ./ranking { Diagnosis, Suspect }
 import ./report { Report }
 import ./simulation { Simulation }
+import ./verdict { Verdict }
 
 // A number and its noun, as in "1 run" or "1,200 runs".
 spec fn spelled(count: Int, noun: [u8]) -> List<u8> {
@@ -172,10 +173,30 @@ pub fn describe(sites: [Site], simulation: Simulation, diagnosis: Diagnosis) -> 
   overview(sites, simulation) + out + totals(reports, diagnosis)
 }
 
+fn wording(verdict: Verdict) -> Text {
+  match verdict {
+    :confirmed(round) => "confirmed as follow-up suspect {round + 1}"
+    :same_bug(round) => "same bug as follow-up suspect {round + 1}"
+    :not_confirmed(held) => "not confirmed, true in {held.failed.with_commas()} failing"
+      + " and {held.passed.with_commas()} passing runs"
+  }
+}
+
+fn verdict_lines(sites: [Site], verdicts: [(Condition, Verdict)]) -> Text {
+  if verdicts.is_empty() { return "" }
+  var out = "\nVerdicts on the first suspects:\n"
+  for index, (condition, verdict) in verdicts {
+    out.add("{index + 1}. {located(sites, condition)}: {wording(verdict)}\n")
+  }
+
+  out
+}
+
 pub fn describe_follow_up(sites: [Site], follow_up: FollowUp?) -> Text {
   second = follow_up else return "\nNothing to follow up.\n"
   lines = second.watched.map(site => sites[site].line).sorted()
   noun = if lines.size == 1 { "line" } else { "lines" }
   "\nFollow-up on {noun} {lines.map(line => "{line}").join(", ")}:\n"
     + describe(sites, second.simulation, second.diagnosis)
+    + verdict_lines(sites, second.verdicts)
 }

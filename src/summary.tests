@@ -116,3 +116,10 @@ test "a suspect lists its three best runners-up, each with its own rise" {
   expect text.contains("\n1. b2 is true (line 3, in f)\n")
   expect text.last_bytes(expected.size) == expected
 }
+
+test wording {
+  :confirmed(0)                                  => "confirmed as follow-up suspect 1"
+  :same_bug(2)                                   => "same bug as follow-up suspect 3"
+  :not_confirmed(Split { failed: 1, passed: 1 }) => "not confirmed, true in 1 failing and 1 passing runs"
+  :not_confirmed(Split { failed: 1000 })         => "not confirmed, true in 1,000 failing and 0 passing runs"
+}

@@ -1,0 +1,78 @@
+import ./assembler
+import ./evidence { Evidence, Split }
+import ./ranking { Round, RunnerUp, Suspect }
+
+fn at(site: SiteId) -> Condition { Condition { site, outcomes: 0b010, text: "a is true" } }
+
+test "suspects, runners-up, any round's withheld conditions and hunches are watched, and no more" {
+  suspect = Suspect {
+    condition: at(0),
+    evidence: Evidence { seen: Split {}, held: Split {}, share: Split {}, groups: [] },
+    rise: 1,
+    failures: [],
+    runners_up: [RunnerUp { condition: at(1), rise: 1 }],
+  }
+
+  rounds = [
+    Round { deserving: [at(0), at(1), at(9)], withheld: [at(2)] },
+    Round { deserving: [], withheld: [at(3)] },
+  ]
+
+  first = Diagnosis { suspects: [suspect], unexplained: [], rounds }
+  expect watched_sites(first, [4, 0, 4]) == Set.of([0, 1, 2, 3, 4])
+}
+
+// Each of two inputs fails one run in 8, and the loop between them is innocent.
+const two_bugs = """
+  fn main()
+    a = input 8
+    if a != 0 goto top
+  top:
+    i = i + 1
+    if i < 20 goto top
+    b = eighth()
+    x = a * b
+    check x != 0
+  fn eighth()
+    b = input 8
+    return b
+  """
+
+type Runs = Int where 1 <= it <= 600
+type Sparseness = Int where 1 <= it <= 8
+
+test "each failure of the next runs goes to the first suspect that was really true in it" (
+  first_runs: Runs,
+  runs: Runs,
+  period: Sparseness,
+  seed: Int,
+  has_hunch: Bool,
+) {
+  program = assembler.assemble(two_bugs)
+  setup = Setup { runs: first_runs, seed, max_steps: 999 }
+  periods = simulation.uniform_periods(program, period)
+  sparse = simulation.simulate_runs(program, periods, setup).reports
+  first = ranking.diagnose(program.sites, periods, sparse)
+  hunches: List<SiteId> = if has_hunch { [2] } else { [] }
+  second = run(program, setup, first, hunches, runs) else {
+    expect first.suspects.is_empty() and not has_hunch
+    return
+  }
+
+  longer = Setup { ..setup, runs: first_runs + runs }
+  all = simulation.simulate_runs(program, simulation.uniform_periods(program, 1), longer).reports
+  whole = all[first_runs..]
+  expect second.simulation.reports.map(report => (report.crash, report.sightings())) == whole.map(
+    report => (report.crash, report.sightings().filter(seen => second.watched.has(seen.site)))
+  )
+
+  var left = List.filled_by(runs, at => at).filter(at => whole[at].failed())
+  for suspect in second.diagnosis.suspects {
+    expect second.watched.has(suspect.condition.site)
+    expect suspect.failures == left.filter(at => suspect.condition.in_run(whole[at]) == :seen_true)
+    left.retain(at => not suspect.failures.has(at))
+  }
+
+  expect second.diagnosis.unexplained == left
+  expect second.verdicts.map(each => each.0) == first.suspects.map(suspect => suspect.condition)
+}
