@@ -14,8 +14,8 @@ pub type Period = Int where it >= 1
 // No simulation makes this many visits, so a longer countdown would act just the same.
 const max_skips = 1 << 56
 
-// The chance of skipping a visit is exp(1 / scale). With no scale, every visit is skipped.
-data Meter { scale: F64?, counts: [Size; 3] = [0; 3] }
+// The chance of skipping a visit is exp(1 / scale).
+data Meter { scale: F64, counts: [Size; 3] = [0; 3] }
 
 pub type Sampler {
   rng: random.Rng,
@@ -35,22 +35,31 @@ pub spec fn Sampler.count(self, site: Int, outcome: Outcome) -> Int {
   if 0 <= site < @meters.size { @meters[site].counts[outcome] } else { 0 }
 }
 
-fn scale_of(period: Period) -> F64 { 1.0 / (-1.0 / F64(period)).log1p() }
+fn scale_of(period: Period?) -> F64 {
+  match period {
+    none => -F64.infinity()
+    some(1) => 0.0
+    some(visits) => 1.0 / (-1.0 / F64(visits)).log1p()
+  }
+}
 
-fn draw_skips(edit rng: random.Rng, meter: Meter) -> Size {
-  scale = meter.scale else return max_skips
+fn draw_skips(edit rng: random.Rng, scale: F64) -> Size {
   if scale == 0.0 { return 0 }
   ((1.0 - rng.float()).ln() * scale).floor().to_int_clamped(0, max_skips)
 }
 
-// A site that has no period is never sampled.
+// A site that has no period is never sampled, since its first countdown never runs out.
 pub fn Sampler.new(periods: [Period?], take rng: random.Rng) -> Sampler {
   claim every site: SiteId {
     every outcome: Outcome { result.count(site, outcome) == 0 }
   }
 
-  meters = periods.map(period => Meter { scale: period.map(scale_of) })
-  skips = meters.map(meter => draw_skips(edit rng, meter))
+  meters = periods.map(period => Meter { scale: scale_of(period) })
+  var skips = List<Size>()
+  for site, meter in meters {
+    skips.push(if periods[site] is none { max_skips } else { draw_skips(edit rng, meter.scale) })
+  }
+
   Sampler { rng, skips, meters }
 }
 
@@ -80,7 +89,7 @@ fn Sampler.sample(edit self, site: SiteId, outcome: Outcome) {
   if meter.counts == [0; 3] { @sampled.push(site) }
   meter.counts[outcome] += 1
   @samples += 1
-  @skips[site] = draw_skips(edit @rng, meter)
+  @skips[site] = draw_skips(edit @rng, meter.scale)
 }
 
 // Ends a run. The countdowns carry on into the next, which is fair because what's left of a
