@@ -1,34 +1,50 @@
 // A second batch of runs, which samples every visit to the promising sites and no others.
 import ./conditions { Condition }
+import ./pool { left_by }
 import ./program { Program, SiteId }
-import ./ranking { Diagnosis }
+import ./ranking { Diagnosis, adds_up, blamed, candidates_at, deserves_blame }
 import ./sampler { Period }
 import ./simulation { Setup, Simulation }
 import ./verdict { Verdict, judge }
 
 // `verdicts` has one for each of the first batch's suspects, in their order.
-pub data FollowUp {
-  watched: Set<SiteId>,
-  simulation: Simulation,
-  diagnosis: Diagnosis,
-  verdicts: List<(Condition, Verdict)>,
+pub type FollowUp {
+  pub readonly watched: Set<SiteId>,
+  pub readonly simulation: Simulation,
+  pub readonly diagnosis: Diagnosis,
+  pub readonly verdicts: List<(Condition, Verdict)>,
+}
+  claim adds_up(@diagnosis, @simulation.reports)
+  claim every suspect in @diagnosis.suspects { @watched.has(suspect.condition.site) }
+  claim every each in @verdicts { each.1.fits(each.0, @diagnosis, @simulation.reports) }
+
+spec fn is_promising(site: SiteId, first: Diagnosis, hunches: [SiteId]) -> Bool {
+  hunches.has(site)
+    or first.suspects.any(
+      suspect => suspect.condition.site == site
+        or suspect.runners_up.any(other => other.condition.site == site)
+    )
+    or first.rounds.any(round => round.withheld.any(condition => condition.site == site))
 }
 
 fn watched_sites(first: Diagnosis, hunches: [SiteId]) -> Set<SiteId> {
+  claim every site: SiteId { result.has(site) == is_promising(site, first, hunches) }
+
   var watched = Set.of(hunches)
-  for suspect in first.suspects {
-    watched.add(suspect.condition.site)
-    for other in suspect.runners_up { watched.add(other.condition.site) }
-  }
-
-  for round in first.rounds {
-    for condition in round.withheld { watched.add(condition.site) }
-  }
-
+  watched.extend(first.suspects.map(suspect => suspect.condition.site))
+  watched.extend(
+    first.suspects.flat_map(each => each.runners_up.map(other => other.condition.site))
+  )
+  watched.extend(first.rounds.flat_map(round => round.withheld.map(condition => condition.site)))
   watched
 }
 
 fn periods_for(watched: Set<SiteId>, site_count: Size) -> List<Period?> {
+  claim result.size == site_count
+  claim every site, period in result {
+    if watched.any(each => each == site) { period == 1 } else { period is none }
+  }
+
   List.filled_by(site_count, site => if watched.has(u32(site)) { some(1) } else { none })
 }
 
@@ -41,6 +57,41 @@ pub fn run(
   hunches: [SiteId],
   runs: Size,
 ) -> FollowUp? {
+  claim every site: SiteId {
+    is_promising(site, first, hunches) == (result is some(second) and second.watched.has(site))
+  }
+
+  claim if result is some(second) { not second.watched.is_empty() }
+
+  // It asks for just the runs that come next.
+  claim if result is none { simulation.simulate_runs never called }
+  claim before simulation.simulate_runs(_, _, asked) {
+    asked.first_run == setup.first_run + setup.runs
+      and asked.runs == runs
+      and asked.seed == setup.seed
+      and asked.max_steps == setup.max_steps
+  }
+
+  // Each first suspect gets one verdict, and none is upheld unless these runs blame it.
+  claim if result is some(second) {
+    second.verdicts.map(each => each.0) == blamed(first.suspects)
+  }
+
+  claim if result is some(second) {
+    periods = periods_for(second.watched, program.sites.size)
+    every each in second.verdicts {
+      if each.1 is :confirmed(round) | :same_bug(round) {
+        round < second.diagnosis.suspects.size
+          and deserves_blame(
+            each.0,
+            candidates_at(program.sites, periods).size,
+            periods,
+            left_by(blamed(second.diagnosis.suspects)[..round], second.simulation.reports),
+          )
+      }
+    }
+  }
+
   watched = watched_sites(first, hunches)
   if watched.is_empty() { return none }
 

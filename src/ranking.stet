@@ -39,6 +39,11 @@ pub spec fn blamed(suspects: [Suspect]) -> List<Condition> {
   suspects.map(suspect => suspect.condition)
 }
 
+pub spec fn adds_up(diagnosis: Diagnosis, reports: [Report]) -> Bool {
+  diagnosis.suspects.sum(suspect => suspect.failures.size) + diagnosis.unexplained.size
+    == reports.count(report => report.crash is not none)
+}
+
 pub spec fn period_at(periods: [Period?], site: Int) -> Period? {
   if 0 <= site < periods.size { periods[site] } else { none }
 }
@@ -75,6 +80,56 @@ spec fn has_rise(
     if is_evidence_of(evidence, reports, condition) {
       evidence.blame(candidates, sampling_of(condition, periods, reports)) == rise
     }
+  }
+}
+
+// Whether a fresh count of the reports gives the condition any rise at all.
+pub spec fn deserves_blame(
+  condition: Condition,
+  candidates: Size,
+  periods: [Period?],
+  reports: [Report],
+) -> Bool {
+  opaque
+  any evidence: Evidence {
+    is_evidence_of(evidence, reports, condition)
+      and evidence.blame(candidates, sampling_of(condition, periods, reports)) is not none
+  }
+}
+
+// Whether it has a rise if its site's period and the runs that missed it are left out of account.
+spec fn looks_guilty(condition: Condition, candidates: Size, reports: [Report]) -> Bool {
+  opaque
+  any evidence: Evidence {
+    is_evidence_of(evidence, reports, condition) and evidence.rise(candidates) is not none
+  }
+}
+
+spec fn is_score_of(
+  score: Score,
+  condition: Condition,
+  candidates: Size,
+  periods: [Period?],
+  reports: [Report],
+) -> Bool {
+  (score.rise is not none) == deserves_blame(condition, candidates, periods, reports)
+    and score.is_withheld == (score.rise is none and looks_guilty(condition, candidates, reports))
+}
+
+// Whether the round's lists have just the candidates that these reports put there.
+pub spec fn is_round_of(
+  round: Round,
+  candidates: [Condition],
+  periods: [Period?],
+  reports: [Report],
+) -> Bool {
+  opaque
+  every condition: Condition {
+    is_candidate = candidates.has(condition)
+    deserves = deserves_blame(condition, candidates.size, periods, reports)
+    round.deserving.has(condition) == (is_candidate and deserves)
+      and round.withheld.has(condition)
+        == (is_candidate and not deserves and looks_guilty(condition, candidates.size, reports))
   }
 }
 
@@ -151,6 +206,7 @@ fn strongest(scores: [Score]) -> Size? {
 
 fn score_of(pool: Pool, condition: Condition, candidates: Size, periods: [Period?]) -> Score {
   claim has_rise(condition, result.rise, candidates, periods, pool.left())
+  claim is_score_of(result, condition, candidates, periods, pool.left())
 
   evidence = pool.evidence(condition)
   prove every other: Evidence {
@@ -174,10 +230,25 @@ fn scores_of(candidates: [Condition], periods: [Period?], pool: Pool) -> List<Sc
     has_rise(condition, result[at].rise, candidates.size, periods, pool.left())
   }
 
+  claim every at, condition in candidates {
+    is_score_of(result[at], condition, candidates.size, periods, pool.left())
+  }
+
   parallel.map(candidates, condition => score_of(pool, condition, candidates.size, periods))
 }
 
 fn round_of(candidates: [Condition], scores: [Score]) -> Round {
+  require scores.size == candidates.size
+  claim every condition: Condition {
+    result.deserving.has(condition)
+      == any at in 0..scores.size { candidates[at] == condition and scores[at].rise is not none }
+  }
+
+  claim every condition: Condition {
+    result.withheld.has(condition)
+      == any at in 0..scores.size { candidates[at] == condition and scores[at].is_withheld }
+  }
+
   var deserving = List<Condition>(), withheld = List<Condition>()
   for at, condition in candidates {
     if scores[at].rise is not none { deserving.push(condition) }
@@ -280,7 +351,24 @@ pub fn diagnose(sites: [Site], periods: [Period?], reports: [Report]) -> Diagnos
     )
   }
 
+  // Only a site that was being sampled is blamed.
+  claim every suspect in result.suspects { period_at(periods, suspect.condition.site) is not none }
+
+  // Each round is on record, down to the last, and a suspect deserved blame in its own.
+  claim result.rounds.size == result.suspects.size + 1
+  claim every at, round in result.rounds {
+    is_round_of(
+      round,
+      candidates_at(sites, periods),
+      periods,
+      left_by(blamed(result.suspects)[..at], reports),
+    )
+  }
+
+  claim every at, suspect in result.suspects { result.rounds[at].deserving.has(suspect.condition) }
+
   candidates = conditions.list(sites).filter(condition => periods[condition.site] is not none)
+  prove candidates == candidates_at(sites, periods)
   var pool = Pool(sites.size, reports), suspects = List<Suspect>()
   var scores = scores_of(candidates, periods, pool), rounds = List<Round>()
   loop {
@@ -314,7 +402,24 @@ pub fn diagnose(sites: [Site], periods: [Period?], reports: [Report]) -> Diagnos
       has_rise(condition, scores[at].rise, candidates.size, periods, pool.left())
     }
 
-    rounds.push(round_of(candidates, scores))
+    invariant every at, condition in candidates {
+      is_score_of(scores[at], condition, candidates.size, periods, pool.left())
+    }
+
+    invariant rounds.size == suspects.size and every at, round in rounds {
+      is_round_of(round, candidates, periods, left_by(pool.blamed[..at], reports))
+    }
+
+    invariant every at, suspect in suspects { rounds[at].deserving.has(suspect.condition) }
+
+    current = round_of(candidates, scores)
+    prove is_round_of(current, candidates, periods, pool.left())
+    prove pool.blamed[..rounds.size] == pool.blamed
+    rounds.push(current)
+    prove every at, round in rounds {
+      is_round_of(round, candidates, periods, left_by(pool.blamed[..at], reports))
+    }
+
     best = strongest(scores) else break
     rise = scores[best].rise else panic("the strongest has a rise")
     condition = candidates[best]

@@ -30,6 +30,13 @@ pub type Sampler {
     @sampled.count(each => each == site) == Int(@meters[site].counts != [0; 3])
   }
 
+pub spec fn Sampler.misses_nothing(self, site: Int) -> Bool {
+  0 <= site < @meters.size
+    and site < @skips.size
+    and @meters[site].scale == 0.0
+    and @skips[site] == 0
+}
+
 // How many of this run's samples at the site have shown the outcome so far.
 pub spec fn Sampler.count(self, site: Int, outcome: Outcome) -> Int {
   if 0 <= site < @meters.size { @meters[site].counts[outcome] } else { 0 }
@@ -54,6 +61,10 @@ pub fn Sampler.new(periods: [Period?], take rng: random.Rng) -> Sampler {
     every outcome: Outcome { result.count(site, outcome) == 0 }
   }
 
+  claim every site, period in periods {
+    if period == 1 { result.misses_nothing(site) }
+  }
+
   meters = periods.map(period => Meter { scale: scale_of(period) })
   var skips = List<Size>()
   for site, meter in meters {
@@ -70,6 +81,12 @@ pub inline fn Sampler.visit(edit self, site: SiteId, outcome: Outcome) {
   claim every other in 0..@skips.size {
     (other == site and (old @skips)[site] == 0)
       or @skips[other] == (old @skips)[other] - Int(other == site)
+  }
+
+  // A site that misses nothing is sampled now, and stays that way.
+  claim if (old self).misses_nothing(site) { @samples == old @samples + 1 }
+  claim every other: Int {
+    if (old self).misses_nothing(other) { @misses_nothing(other) }
   }
 
   // A sample is counted once, and only as what it was.
@@ -102,6 +119,10 @@ pub fn Sampler.finish_run(edit self, crash: Crash?) -> Report {
     every outcome: Outcome {
       result.count(site, outcome) == (old self).count(site, outcome) and @count(site, outcome) == 0
     }
+  }
+
+  claim every site: Int {
+    if (old self).misses_nothing(site) { @misses_nothing(site) }
   }
 
   @sampled.sort()

@@ -5,7 +5,7 @@ import ./follow_up { FollowUp }
 import ./machine { Crash }
 import ./pool { Run }
 import ./program { Site }
-import ./ranking { Diagnosis, Suspect }
+import ./ranking { Diagnosis, Suspect, adds_up }
 import ./report { Report }
 import ./simulation { Simulation }
 import ./verdict { Verdict }
@@ -129,11 +129,6 @@ spec fn last_line(diagnosis: Diagnosis) -> List<u8> {
     + " unexplained = ".bytes
     + spelled(total, "failure".bytes)
     + "\n".bytes
-}
-
-spec fn adds_up(diagnosis: Diagnosis, reports: [Report]) -> Bool {
-  diagnosis.suspects.sum(suspect => suspect.failures.size) + diagnosis.unexplained.size
-    == reports.count(report => report.crash is not none)
 }
 
 fn totals(reports: [Report], diagnosis: Diagnosis) -> Text {
