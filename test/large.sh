@@ -31,9 +31,21 @@ expect_suspects 50
 [ "$(grep -c '^[0-9]*\. x > 0 is false' out)" = 50 ]
 [ "$(grep -c 'to 100.0%' out)" = 50 ]
 
+# A follow-up confirms all 50, and leaves nothing unexplained.
+mv out first
+"$PROGRAM" wide --runs 200000 --follow-up 100000 > both
+head -c "$(wc -c < first)" both | cmp - first
+sed '1,/^Follow-up on/d; /^Verdicts/,$d' both | grep . > out
+expect_suspects 50
+grep -q ' + 0 unexplained' out
+[ "$(grep -c ': confirmed as follow-up suspect' both)" = 50 ]
+
 # The answer doesn't depend on how many cores share the work.
 if taskset -c 0 true 2> /dev/null; then
   "$PROGRAM" > all_cores
   taskset -c 0 "$PROGRAM" > one_core
+  cmp all_cores one_core
+  "$PROGRAM" --one-in 10 --follow-up 10000 > all_cores
+  taskset -c 0 "$PROGRAM" --one-in 10 --follow-up 10000 > one_core
   cmp all_cores one_core
 fi
