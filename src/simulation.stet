@@ -57,6 +57,8 @@ pub fn simulate_runs(program: Program, periods: [Period?], setup: Setup) -> Simu
 }
 
 pub fn uniform_periods(program: Program, period: Period) -> List<Period?> {
+  claim result.all(each => each == period)
+
   List.filled(program.sites.size, period)
 }
 
@@ -65,6 +67,7 @@ pub fn uniform_periods(program: Program, period: Period) -> List<Period?> {
 // never see a branch that a run takes only once.
 pub fn tuned_periods(program: Program, setup: Setup, budget: u32) -> List<Period?> {
   require setup.runs > 0, budget > 0
+  claim result.all(period => period is not none)
 
   pilot = Setup { ..setup, runs: min(setup.runs, pilot_runs) }
   var visits = List.filled(program.sites.size, 0)
