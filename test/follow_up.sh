@@ -318,3 +318,22 @@ No suspect was seen true in 481 failures:
 Verdicts on the first suspects:
 1. h != 0 is true (line 8, in main): not confirmed, true in 481 failing and 4,254 passing runs
 END
+
+# Sampling this sparse blames an innocent title, since no run samples its site twice.
+cat > title <<'END'
+fn main()
+  titled = input 2
+  w = input 2
+top:
+  kind = titled + i
+  if kind != 0 goto row
+  titles = titles + 1
+  goto next
+row:
+  x = 100 / w
+next:
+  i = i + 1
+  if i < 5 goto top
+END
+"$PROGRAM" title --one-in 1000 --runs 100000 --seed 2 --follow-up 20000 > out
+grep -qxF '1. kind != 0 is false (line 6, in main): not confirmed, true in 4,890 failing and 5,050 passing runs' out
