@@ -57,7 +57,6 @@ None.
   blame when its runs were set aside.
 - The budget is for an average run, as the pilot measured it. A site that the pilot never reached is
   sampled at every visit. The pilot isn't counted in the summary.
-- In a follow-up, only the watched sites' conditions are candidates, so the test of luck asks for less.
 - The first summary is printed before the follow-up's runs begin.
 - A mistake in the program's text is reported before a `--watch` line that has no site.
 - A report's size in the summary counts its packed samples, and not how the run ended.

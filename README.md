@@ -8,6 +8,8 @@ predict each separate bug.
     tmp/bugloc                                  # the built-in shop, which has five planted bugs
     tmp/bugloc examples/shop.asm --runs 100000  # the same program, read from a file
     tmp/bugloc --one-in 100                     # sample one visit in 100 everywhere
+    tmp/bugloc --one-in 10 --follow-up 10000    # then look closely at the promising sites
+    tmp/bugloc --follow-up 10000 --watch 26     # and at line 26 too
     tmp/bugloc --help
 
 Part of what the first run prints:
@@ -73,6 +75,51 @@ Loops have these limits:
 - If failing runs go round a loop 100 times as often, it takes about 100 passing runs to match one
   of them. So a rare cause that makes its own loop far longer may need more `--runs`.
 
+## Following up
+`--follow-up N` prints the usual summary, and then makes the N runs that a larger `--runs` would have
+added. They sample every visit to the *watched* sites, whatever the budget, and none to any other.
+The watched sites are those of:
+- each first suspect, and each runner-up printed under it
+- each condition whose blame was withheld, in any round, only because of its site's sampling rate and
+  the runs that missed it
+- each `--watch LINE`, which may be repeated. It needs `--follow-up`, and a line that has a branch or
+  a kept call.
+
+If there are none, it prints `Nothing to follow up.` Otherwise a second summary covers just the new
+runs, with only the watched sites' conditions as candidates. Then each first suspect gets a verdict:
+
+    Verdicts on the first suspects:
+    1. answer < 0 is true (line 72, in deliver): same bug as follow-up suspect 3
+    2. find(item) returns < 0 (line 10, in main): confirmed as follow-up suspect 1
+    …
+
+It's the first of these that fits:
+
+| Verdict | Means |
+|-|-|
+| `confirmed as follow-up suspect K` | That's the very same condition |
+| `same bug as follow-up suspect K` | K's round is the last in which it deserved blame, and K took over half of the failing runs, left in that round, in which it was true |
+| `not confirmed, true in 481 failing and 4,254 passing runs` | Neither. The counts are over all the follow-up's runs. It may still be guilty, since the runs may be too few |
+
+**What it lifts.** At the watched sites, it's as good as `--one-in 1`:
+- No failure stays unexplained for having missed its suspect, so the counts show which bug costs most.
+- One bug no longer gets several suspects just because different runs sampled different sites.
+- Nothing is withheld, so a real cause that looked like a title, or like skew, can be named.
+- A title, a header or a flag is no longer blamed because short runs missed its site, nor a cache hit
+  because only long runs happened to sample one.
+
+**What it doesn't.** A cause that gave no lead at all isn't watched, unless you `--watch` it. A crash
+may still be put down to "the loop goes on", and a condition that really is true more often in failing
+runs, such as a test of the counter, may be confirmed though it isn't the cause. A rare cause still
+needs enough runs.
+
+**What it costs.** The budget doesn't apply, so a watched hot loop takes a sample at every visit, which
+a real app might not afford. `--one-in 10 --follow-up 10000` watches the shop's search, and takes about
+620 samples a run, where the default budget is 50. Here that costs little: watching four of the shop's
+hot sites takes about 30% longer than watching a quiet one, and an empty loop about 55% longer. A report
+only keeps counts, so a watched site adds a few bytes to it, however hot it is. The first batch's
+reports are freed before the follow-up begins.
+
 ## The machine
 A program has one instruction on each line, and starts at `fn main()`. Put spaces around operators.
 `a`, `b` and `i` below are variables or numbers, and `#` starts a comment.
@@ -102,6 +149,7 @@ of is the statistics in src/evidence.stet.
 **Samples**
 - A visit is sampled just when its site's countdown has run out, and is counted once, as the site and
   outcome that the sampler was told. A run's report has just the samples taken since the last report.
+- A site that's given a rate of one in 1 has every visit sampled, in every run.
 - Both ways of reading a report give back just the samples that were packed into it.
 
 **Blame**
@@ -110,9 +158,10 @@ of is the statistics in src/evidence.stet.
   site's rate, and the true numbers of failing and passing runs that missed it.
 - That rate and those numbers can only withhold blame. They never give it, or change a rise, and they
   withhold none at a site that's sampled at every visit, or that no run of the round sampled twice.
-- Both directions of every branch, and all six signs of every kept value, are candidates. Each suspect
-  has the best score of its round, and a tie goes to the earlier site and then the narrower condition.
-  The search ends only when the scoring blames no candidate.
+- At each site that's being sampled, both directions of a branch, or all six signs of a kept value, are
+  candidates, and nothing else is. The first batch's rates leave no site out. Each suspect has the best
+  score of its round, and a tie goes to the earlier site and then the narrower condition. The search
+  ends only when the scoring blames no candidate.
 - Among the reports of its round, those that saw a suspect true fail more often than all that sampled
   its site. So a condition gets no blame if every run that sampled its site saw it true, or if no
   passing run sampled that site.
@@ -125,6 +174,16 @@ of is the statistics in src/evidence.stet.
 - A list of crash lines has one line for each way that its runs crashed, with the right count, and
   they add up to the number of those runs.
 
+**Follow-up**
+- Each round's record, down to the last, has just the conditions that deserved blame in it, and just
+  those whose blame was withheld. The watched sites are just those of the suspects, their runners-up,
+  those withheld conditions and the hunches. No runs are made if there are none.
+- The simulation is asked for N runs that start where the first batch ended, with the same seed and
+  limit on steps. Its failures add up to its own total, and it blames only watched sites.
+- Each first suspect gets one verdict, in order. It's the first that fits the follow-up's reports and
+  rounds, with the right counts. It's only confirmed, or called the same bug as K, if it deserved blame
+  in K's round.
+
 ## What's only tested
 - The scoring. It's proved that a suspect's runs failed more often in the reports, but luck or skewed
   sampling can do that for an innocent condition. That the scoring clears those, that it blames real
@@ -134,6 +193,9 @@ of is the statistics in src/evidence.stet.
   words and the runners-up are tested on worked examples, as is that the command prints it all.
 - That the machine tells the sampler what really happened, that each run ends with one report, that
   the ranking is given the rates that the sampler used, and that sites are numbered in order of line.
+- That a follow-up's runs are those of a larger `--runs`, with every visit to a watched site and none to
+  any other, so that each failure goes to the first suspect that was really true in it. That the first
+  summary doesn't change, that `--watch` finds its line's site, and the follow-up's printed words.
 - That the countdowns are fair, keep to the budget and change no run, and that a seed gives the same
   answer on one core as on many.
 - That a clear cause is found in a loop of any length, on drawn reports and on example programs, and
