@@ -2,7 +2,7 @@
 import ./conditions { Condition }
 import ./pool { left_by }
 import ./program { Program, SiteId }
-import ./ranking { Diagnosis, adds_up, blamed, candidates_at, deserves_blame }
+import ./ranking { Diagnosis, adds_up, blamed, candidates_at, deserves_blame, predicts }
 import ./sampler { Period }
 import ./simulation { Setup, Simulation }
 import ./verdict { Verdict, judge }
@@ -88,6 +88,15 @@ pub fn run(
             periods,
             left_by(blamed(second.diagnosis.suspects)[..round], second.simulation.reports),
           )
+      }
+    }
+  }
+
+  // None is called the same bug as a suspect whose failures it doesn't predict.
+  claim if result is some(second) {
+    every each in second.verdicts {
+      if each.1 is :same_bug(round) {
+        predicts(each.0, second.diagnosis.suspects[round].failures, second.simulation.reports)
       }
     }
   }

@@ -1,4 +1,5 @@
 // A slow, plain account of the evidence, which works on every sample and never on a packed report.
+import ./conditions { Condition }
 import ./evidence { Evidence, Group, Split }
 import ./machine { Crash }
 import ./program { Outcome, Outcomes }
@@ -53,4 +54,40 @@ pub fn plain_evidence(runs: [Run], site: Int, outcomes: Outcomes) -> Evidence {
       Group { samples, seen: split(alike, _ => 1), held }
     }),
   }
+}
+
+fn Run.saw(self, condition: Condition) -> Bool { @found_true(condition.site, condition.outcomes) }
+
+// The runs that earlier suspects leave for this round.
+fn plain_left(runs: [Run], suspects: [Condition], round: Size) -> List<Run> {
+  runs.filter(run => not suspects[..round].any(suspect => run.saw(suspect)))
+}
+
+// The condition's gain at each suspect, and then at the unexplained failures. They're fractions
+// that all have the same denominator, which is left out.
+fn plain_gains(runs: [Run], suspects: [Condition], condition: Condition) -> List<Int> {
+  sampled = runs.filter(run => not run.samples[condition.site].is_empty())
+  held = sampled.filter(run => run.saw(condition))
+  List.filled_by(suspects.size + 1, at => {
+    max(0, went_to(held, suspects, at) * sampled.size - went_to(sampled, suspects, at) * held.size)
+  })
+}
+
+fn went_to(runs: [Run], suspects: [Condition], at: Int) -> Int {
+  runs.count(
+    run => run.failed and (suspects.find_where(each => run.saw(each)) else suspects.size) == at
+  )
+}
+
+// The suspect that the condition goes with, and its rise in that round. `blame` scores it on some
+// runs.
+pub fn plain_going_with(
+  runs: [Run],
+  suspects: [Condition],
+  condition: Condition,
+  blame: fn([Run]) -> Int?,
+) -> (Int, Int)? {
+  gains = plain_gains(runs, suspects, condition)
+  round = try gains[..suspects.size].find_where(gain => gain > gains.sum() - gain)
+  (round, try blame(plain_left(runs, suspects, round)))
 }

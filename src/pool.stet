@@ -13,6 +13,10 @@ pub spec fn is_failure(reports: [Report], run: Int) -> Bool {
   0 <= run < reports.size and reports[run].crash is not none
 }
 
+pub spec fn sampled_site(reports: [Report], run: Int, condition: Condition) -> Bool {
+  0 <= run < reports.size and condition.is_sampled(reports[run])
+}
+
 pub spec fn saw_true(reports: [Report], run: Int, condition: Condition) -> Bool {
   0 <= run < reports.size and condition.is_seen_true(reports[run])
 }

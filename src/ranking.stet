@@ -5,7 +5,8 @@ import ./conditions { Condition }
 import ./counting { is_evidence_of }
 import ./evidence { Evidence, Sampling, Split, raises_chance }
 import ./pool {
-  Pool, Run, explained_are_counted, explained_by, is_failure, left_by, runs_left_by, saw_true,
+  Pool, Run, explained_are_counted, explained_by, is_failure, left_by, runs_left_by, sampled_site,
+  saw_true,
 }
 import ./program { Site }
 import ./report { Report }
@@ -164,6 +165,15 @@ spec fn fails_more_when_true(condition: Condition, reports: [Report]) -> Bool {
   held = reports.filter(report => condition.is_seen_true(report))
   held.count(report => report.crash is not none) * sampled.size
     > sampled.count(report => report.crash is not none) * held.size
+}
+
+// Whether these failures are commoner in the runs that saw it true than in all that sampled its
+// site.
+pub spec fn predicts(condition: Condition, failures: [Run], reports: [Report]) -> Bool {
+  failures.count(run => saw_true(reports, run, condition))
+      * reports.count(report => condition.is_sampled(report))
+    > failures.count(run => sampled_site(reports, run, condition))
+      * reports.count(report => condition.is_seen_true(report))
 }
 
 proof fn rise_is_real(evidence: Evidence, condition: Condition, reports: [Report]) {
@@ -366,6 +376,11 @@ pub fn diagnose(sites: [Site], periods: [Period?], reports: [Report]) -> Diagnos
   }
 
   claim every at, suspect in result.suspects { result.rounds[at].deserving.has(suspect.condition) }
+
+  // Nothing is listed under a suspect whose failures it doesn't predict.
+  claim every suspect in result.suspects {
+    every other in suspect.runners_up { predicts(other.condition, suspect.failures, reports) }
+  }
 
   candidates = conditions.list(sites).filter(condition => periods[condition.site] is not none)
   prove candidates == candidates_at(sites, periods)

@@ -1,6 +1,8 @@
+import ./evidence { Sampling }
 import ./machine { Fault }
-import ./model
+import ./model { plain_evidence, plain_going_with, plain_missed }
 import ./program { Outcome }
+import ./sampler { Period }
 
 const three_sites: List<Site> = [
   Site { kind: :branch, line: 1, function: "main", text: "a" },
@@ -83,6 +85,57 @@ test "the printed numbers are those of the runs that each heading is about" (bug
   total = bugs.sum(bug => bug.copies).with_commas()
   expect text.contains(" runs: 500 passed and {total} failed.\n")
   expect text.contains("\n{parts}{unexplained} unexplained = {total} failure")
+}
+
+// Some kinds of run are far commoner than others, and any of them may miss a site.
+type Kinds = List<(model.Run, Copies)> where it.size <= 10
+
+// The lines that tie a suspect to other conditions, by a plain count of the runs.
+fn plain_ties(runs: [model.Run], suspects: [Condition], periods: [Period]) -> List<List<Text>> {
+  var going = List<(Condition, Int, Int)>()
+  for condition in conditions.list(three_sites) {
+    Condition { site, outcomes, .. } = condition
+    (round, rise) = plain_going_with(runs, suspects, condition, left => {
+      sampling = Sampling { period: periods[site], missed: plain_missed(left, site) }
+      plain_evidence(left, site, outcomes).blame(10, sampling)
+    }) else continue
+
+    going.push((condition, round, rise))
+  }
+
+  List.filled_by(suspects.size, at => {
+    var lines = going
+      .filter(((condition, round, _)) => condition == suspects[at] and round < at)
+      .map(((_, round, _)) => "Mostly predicts the failures of suspect {round + 1}.")
+    best = [0, 1, 2].filter(site => site != suspects[at].site).filter_map(site => {
+      here = going.filter(((condition, round, _)) => condition.site == site and round == at)
+      here.sorted_by(each => -each.2).first().map(each => each)
+    })
+
+    for (condition, _, rise) in best.sorted_by(each => -each.2) {
+      lines.push("+{percent(rise, certainty)}  {located(three_sites, condition)}")
+    }
+
+    lines
+  })
+}
+
+test "each suspect is tied to just the conditions that a plain count of the runs gives" (
+  kinds: Kinds,
+  periods: [Period; 3],
+) {
+  runs = List.filled(500, model.Run { failed: false, samples: [[0], [0], [2]] })
+    + kinds.flat_map(((run, copies)) => List.filled(copies, run))
+  reports = runs.map(run => run.report())
+  diagnosis = ranking.diagnose(three_sites, periods.map(period => some(period)), reports)
+  suspects = diagnosis.suspects.map(suspect => suspect.condition)
+  paragraphs = describe(three_sites, Simulation { reports }, diagnosis).split_text("\n\n").list()
+  printed = paragraphs[1..suspects.size + 1].map(paragraph => {
+    lines = paragraph.lines().map(line => "{line.trim()}")
+    lines.filter(line => line.starts_with("Mostly") or line.starts_with("+"))
+  })
+
+  expect printed == plain_ties(runs, suspects, periods)
 }
 
 test "a suspect lists its three best runners-up, each with its own rise" {

@@ -1,4 +1,4 @@
-import ./model { plain_evidence }
+import ./model { plain_evidence, plain_going_with }
 import ./program { Outcome, Site }
 
 const three_sites: List<Site> = [
@@ -58,20 +58,14 @@ test "it isn't confirmed by its opposite, or by no runs at all" {
 fn plain_verdict(condition: Condition, suspects: [Condition], runs: [model.Run]) -> Verdict {
   if suspects.find(condition) is some(round) { return :confirmed(round) }
   Condition { site, outcomes, .. } = condition
-  var verdict = Verdict.not_confirmed(plain_evidence(runs, site, outcomes).held)
-  unconfirmed = verdict
-  var left = copy runs
-  for round, suspect in suspects {
-    if plain_evidence(left, site, outcomes).rise(6) is not none {
-      held = left.filter(run => run.failed and run.found_true(site, outcomes))
-      taken = held.count(run => run.found_true(suspect.site, suspect.outcomes))
-      verdict = if taken > held.size - taken { :same_bug(round) } else { unconfirmed }
-    }
-
-    left.retain(run => not run.found_true(suspect.site, suspect.outcomes))
-  }
-
-  verdict
+  blamed = plain_going_with(
+    runs,
+    suspects,
+    condition,
+    left => plain_evidence(left, site, outcomes).rise(6),
+  )
+  if blamed is some((round, _)) { return :same_bug(round) }
+  :not_confirmed(plain_evidence(runs, site, outcomes).held)
 }
 
 // How many runs fail and pass, for each set of branches that can be taken.
