@@ -26,6 +26,11 @@ None.
     failures goes to the first suspect that was really true in that run.
 12. Every first suspect gets one verdict, from the follow-up's runs alone. It's never confirmed, or
     called the same bug as another, unless it deserved blame there.
+13. No condition is called the same bug as a suspect, or listed under it, unless that suspect's failures
+    are commoner in the runs that saw it true than in all that sampled its site.
+14. In a batch, a condition goes with one suspect at most, and only if it deserved blame in that
+    suspect's round. The verdicts, the runners-up and the "Mostly predicts" line all follow that one
+    answer. It never changes the suspects, their order, their rises or their failures.
 
 ## Other rules
 - A condition passes the test of luck if it's seen true in more of the failing runs than of the
@@ -53,8 +58,6 @@ None.
 - The passing runs in which a suspect was seen true are set aside with its failures. Otherwise its
   opposite would be blamed for the next bug.
 - A tie goes to the earlier line, and then to the narrower condition, such as `< 0` before `<= 0`.
-- A suspect lists up to three runners-up, from different sites: the best conditions that lost their
-  blame when its runs were set aside.
 - The budget is for an average run, as the pilot measured it. A site that the pilot never reached is
   sampled at every visit. The pilot isn't counted in the summary.
 - The first summary is printed before the follow-up's runs begin.

@@ -75,6 +75,34 @@ Loops have these limits:
 - If failing runs go round a loop 100 times as often, it takes about 100 passing runs to match one
   of them. So a rare cause that makes its own loop far longer may need more `--runs`.
 
+## Which bug a condition goes with
+When a batch's suspects are all known, each condition has a *gain* at each of them. That's the share of
+the runs that saw it true whose failure went to that suspect, less the same share among all the runs
+that sampled its site. It counts all of the batch's runs, set aside or not, and below zero counts as
+zero. The condition has a gain at the unexplained failures in the same way.
+
+It *goes with* suspect K if it deserved blame in K's round, and its gain at K is over half of the sum
+of its gains. Exactly half isn't enough, nothing is rounded, and crash lines play no part. So it goes
+with one suspect or with none, and that decides three things:
+- **Runners-up.** "Also predicted by" lists the best conditions that go with the suspect, even one
+  that's a later suspect. There are up to three, each from a different site and none from the
+  suspect's. They're ordered by their rise in its round, which is the number shown.
+- **A suspect that goes with an earlier one** keeps its place and its failures, and says so:
+
+      2. charge(weight) returns < 0 (line 17, in main)
+         Mostly predicts the failures of suspect 1.
+         Raises the chance of failure by 58.8 points or more:
+
+- **The verdict** `same bug`, in a follow-up.
+
+The reports can't always settle which bug is which:
+- A suspect with that line may be the earlier bug again, or a second bug that shares a sign with it.
+- A suspect that's true in most runs can take in a separate bug. It takes most of that bug's failures,
+  so that bug's conditions may go with it.
+- A sign that's shared evenly by several bugs may go with none.
+- With sparse sampling, most of a condition's failures may stay unexplained. It then goes with none,
+  so two suspects without that line may still be one bug. A follow-up can show that.
+
 ## Following up
 `--follow-up N` prints the usual summary, and then makes the N runs that a larger `--runs` would have
 added. They sample every visit to the *watched* sites, whatever the budget, and none to any other.
@@ -98,8 +126,8 @@ It's the first of these that fits:
 | Verdict | Means |
 |-|-|
 | `confirmed as follow-up suspect K` | That's the very same condition |
-| `same bug as follow-up suspect K` | K's round is the last in which it deserved blame, and K took over half of the failing runs, left in that round, in which it was true |
-| `not confirmed, true in 481 failing and 4,254 passing runs` | Neither. The counts are over all the follow-up's runs. It may still be guilty, since the runs may be too few |
+| `same bug as follow-up suspect K` | It goes with K in the follow-up |
+| `not confirmed, true in 481 failing and 4,254 passing runs` | Neither. The counts are over all the follow-up's runs. It may still be guilty, since the runs may be too few, or several bugs may share it |
 
 **What it lifts.** At the watched sites, it's as good as `--one-in 1`:
 - No failure stays unexplained for having missed its suspect, so the counts show which bug costs most.

@@ -1,8 +1,9 @@
 // A second batch of runs, which samples every visit to the promising sites and no others.
 import ./conditions { Condition }
+import ./gains { predicts }
 import ./pool { left_by }
 import ./program { Program, SiteId }
-import ./ranking { Diagnosis, adds_up, blamed, candidates_at, deserves_blame, predicts }
+import ./ranking { Diagnosis, adds_up, blamed, candidates_at, deserves_blame }
 import ./sampler { Period }
 import ./simulation { Setup, Simulation }
 import ./verdict { Verdict, judge }
@@ -20,10 +21,10 @@ pub type FollowUp {
 
 spec fn is_promising(site: SiteId, first: Diagnosis, hunches: [SiteId]) -> Bool {
   hunches.has(site)
-    or first.suspects.any(
-      suspect => suspect.condition.site == site
-        or suspect.runners_up.any(other => other.condition.site == site)
-    )
+    or first.suspects.any(suspect => suspect.condition.site == site)
+    or (any round in 0..first.suspects.size {
+      first.runners_up(round).any(other => other.condition.site == site)
+    })
     or first.rounds.any(round => round.withheld.any(condition => condition.site == site))
 }
 
@@ -32,9 +33,10 @@ fn watched_sites(first: Diagnosis, hunches: [SiteId]) -> Set<SiteId> {
 
   var watched = Set.of(hunches)
   watched.extend(first.suspects.map(suspect => suspect.condition.site))
-  watched.extend(
-    first.suspects.flat_map(each => each.runners_up.map(other => other.condition.site))
-  )
+  for round in 0..first.suspects.size {
+    watched.extend(first.runners_up(round).map(other => other.condition.site))
+  }
+
   watched.extend(first.rounds.flat_map(round => round.withheld.map(condition => condition.site)))
   watched
 }

@@ -1,6 +1,6 @@
 import ./assembler
 import ./evidence { Evidence, Split }
-import ./ranking { Round, RunnerUp, Suspect }
+import ./ranking { Round, Suspect }
 
 fn at(site: SiteId) -> Condition { Condition { site, outcomes: 0b010, text: "a is true" } }
 
@@ -10,15 +10,15 @@ test "suspects, runners-up, any round's withheld conditions and hunches are watc
     evidence: Evidence { seen: Split {}, held: Split {}, share: Split {}, groups: [] },
     rise: 1,
     failures: [],
-    runners_up: [RunnerUp { condition: at(1), rise: 1 }],
   }
 
   rounds = [
-    Round { deserving: [at(0), at(1), at(9)], withheld: [at(2)] },
-    Round { deserving: [], withheld: [at(3)] },
+    Round { deserving: Map.of_pairs([(at(0), 1), (at(1), 1), (at(9), 1)]), withheld: [at(2)] },
+    Round { deserving: Map(), withheld: [at(3)] },
   ]
 
-  first = Diagnosis { suspects: [suspect], unexplained: [], rounds }
+  leanings: Map<Condition, Size> = Map.of_pairs([(at(0), 0), (at(1), 0), (at(8), 0)])
+  first = Diagnosis { suspects: [suspect], unexplained: [], rounds, leanings }
   expect watched_sites(first, [4, 0, 4]) == Set.of([0, 1, 2, 3, 4])
 }
 

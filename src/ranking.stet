@@ -4,37 +4,35 @@ import parallel
 import ./conditions { Condition }
 import ./counting { is_evidence_of }
 import ./evidence { Evidence, Sampling, Split, raises_chance }
+import ./gains { Counts, Gains, predicts }
 import ./pool {
-  Pool, Run, explained_are_counted, explained_by, is_failure, left_by, runs_left_by, sampled_site,
-  saw_true,
+  Pool, Run, explained_are_counted, explained_by, is_failure, left_by, runs_left_by, saw_true,
 }
 import ./program { Site }
 import ./report { Report }
 import ./sampler { Period }
 
 // The evidence is from the runs that earlier suspects left.
-pub data Suspect {
-  condition: Condition,
-  evidence: Evidence,
-  rise: Int,
-  failures: List<Run>,
-  runners_up: List<RunnerUp>,
-}
+pub data Suspect { condition: Condition, evidence: Evidence, rise: Int, failures: List<Run> }
 
 // Another condition that predicts a suspect's failures. It's often the cause's other end.
 pub data RunnerUp { condition: Condition, rise: Int }
 
 const max_runners_up = 3
 
-// The conditions that deserved blame in one round, and those that would have but for their site's
-// period and the runs that missed it.
-pub data Round { deserving: List<Condition>, withheld: List<Condition> }
+// The conditions that deserved blame in one round, with their rises and in the candidates' order,
+// and those that would have but for their site's period and the runs that missed it.
+pub data Round { deserving: Map<Condition, Int>, withheld: List<Condition> }
 
-// There's a round for each suspect, and then the last, which found nothing.
-pub data Diagnosis { suspects: List<Suspect>, unexplained: List<Run>, rounds: List<Round> }
+pub data Diagnosis {
+  suspects: List<Suspect>,
+  unexplained: List<Run>,
+  rounds: List<Round>,             // one for each suspect, and then the last, which found nothing
+  leanings: Map<Condition, Size>,  // the suspect at which a condition has over half of its gains
+}
 
 // How a condition fared in a round. It only has a rise if it deserves blame.
-data Score { rise: Int?, is_withheld: Bool }
+data Score { rise: Int?, is_withheld: Bool, counts: Counts }
 
 pub spec fn blamed(suspects: [Suspect]) -> List<Condition> {
   suspects.map(suspect => suspect.condition)
@@ -167,15 +165,6 @@ spec fn fails_more_when_true(condition: Condition, reports: [Report]) -> Bool {
     > sampled.count(report => report.crash is not none) * held.size
 }
 
-// Whether these failures are commoner in the runs that saw it true than in all that sampled its
-// site.
-pub spec fn predicts(condition: Condition, failures: [Run], reports: [Report]) -> Bool {
-  failures.count(run => saw_true(reports, run, condition))
-      * reports.count(report => condition.is_sampled(report))
-    > failures.count(run => sampled_site(reports, run, condition))
-      * reports.count(report => condition.is_seen_true(report))
-}
-
 proof fn rise_is_real(evidence: Evidence, condition: Condition, reports: [Report]) {
   require is_evidence_of(evidence, reports, condition), raises_chance(evidence)
   claim fails_more_when_true(condition, reports)
@@ -231,7 +220,8 @@ fn score_of(pool: Pool, condition: Condition, candidates: Size, periods: [Period
   proof counting.counts_runs(evidence, pool.left(), condition)
   prove sampling == sampling_of(condition, periods, pool.left())
   rise = evidence.blame(candidates, sampling)
-  Score { rise, is_withheld: rise is none and evidence.rise(candidates) is not none }
+  is_withheld = rise is none and evidence.rise(candidates) is not none
+  Score { rise, is_withheld, counts: Counts { seen: evidence.seen, held: evidence.held } }
 }
 
 fn scores_of(candidates: [Condition], periods: [Period?], pool: Pool) -> List<Score> {
@@ -259,33 +249,47 @@ fn round_of(candidates: [Condition], scores: [Score]) -> Round {
       == any at in 0..scores.size { candidates[at] == condition and scores[at].is_withheld }
   }
 
-  var deserving = List<Condition>(), withheld = List<Condition>()
+  var deserving = Map<Condition, Int>(), withheld = List<Condition>()
   for at, condition in candidates {
-    if scores[at].rise is not none { deserving.push(condition) }
+    if scores[at].rise is some(rise) { deserving[condition] = rise }
     if scores[at].is_withheld { withheld.push(condition) }
   }
 
   Round { deserving, withheld }
 }
 
-// Returns the best of the conditions that lost their blame when the suspect's runs were set aside,
-// with no more than one from each of the other sites.
-fn runners_up_to(
-  suspect: Condition,
-  candidates: [Condition],
-  before: [Score],
-  after: [Score],
-) -> List<RunnerUp> {
-  var cleared = List<RunnerUp>()
+fn leanings_of(candidates: [Condition], gains: [Gains]) -> Map<Condition, Size> {
+  require gains.size == candidates.size
+
+  var leanings = Map<Condition, Size>()
   for at, condition in candidates {
-    if before[at].rise is some(rise) and after[at].rise is none and condition.site != suspect.site {
-      cleared.push(RunnerUp { condition, rise })
+    if gains[at].leaning() is some(round) { leanings[condition] = round }
+  }
+
+  leanings
+}
+
+// Returns the position of the suspect that the condition goes with. The verdicts, the runners-up
+// and the summary all ask this.
+pub fn Diagnosis.goes_with(self, condition: Condition) -> Size? {
+  round = try @leanings.get(condition)
+  if @rounds[round].deserving.has(condition) { round } else { none }
+}
+
+// Returns the best conditions that go with this round's suspect, with no more than one from each of
+// the other sites.
+pub fn Diagnosis.runners_up(self, round: Size) -> List<RunnerUp> {
+  site = @suspects[round].condition.site
+  var others = List<RunnerUp>()
+  for condition, rise in @rounds[round].deserving {
+    if condition.site != site and @goes_with(condition) == round {
+      others.push(RunnerUp { condition, rise })
     }
   }
 
-  cleared.sort_by(each => -each.rise)
+  others.sort_by(each => -each.rise)
   var best = List<RunnerUp>()
-  for each in take cleared {
+  for each in take others {
     if best.size == max_runners_up { break }
     if best.all(other => other.condition.site != each.condition.site) { best.push(each) }
   }
@@ -377,15 +381,18 @@ pub fn diagnose(sites: [Site], periods: [Period?], reports: [Report]) -> Diagnos
 
   claim every at, suspect in result.suspects { result.rounds[at].deserving.has(suspect.condition) }
 
-  // Nothing is listed under a suspect whose failures it doesn't predict.
-  claim every suspect in result.suspects {
-    every other in suspect.runners_up { predicts(other.condition, suspect.failures, reports) }
+  // Nothing goes with a suspect whose failures it doesn't predict.
+  claim every condition: Condition {
+    if result.goes_with(condition) is some(round) {
+      round < result.suspects.size and predicts(condition, result.suspects[round].failures, reports)
+    }
   }
 
   candidates = conditions.list(sites).filter(condition => periods[condition.site] is not none)
   prove candidates == candidates_at(sites, periods)
   var pool = Pool(sites.size, reports), suspects = List<Suspect>()
   var scores = scores_of(candidates, periods, pool), rounds = List<Round>()
+  var gains = scores.map(score => Gains(score.counts))
   loop {
     invariant every run: Int {
       suspects.sum(suspect => suspect.failures.count(each => each == run))
@@ -444,10 +451,11 @@ pub fn diagnose(sites: [Site], periods: [Period?], reports: [Report]) -> Diagnos
     proof explained_are_counted(condition, pool.blamed, reports)
     failures = pool.set_aside(condition)
     prove failures.size == evidence.held.failed > 0
-    before = replace(edit scores, scores_of(candidates, periods, pool))
-    runners_up = runners_up_to(condition, candidates, before, scores)
-    suspects.push(Suspect { condition, evidence, rise, failures, runners_up })
+    scores = scores_of(candidates, periods, pool)
+    for at, edit each in gains { each.add_suspect(scores[at].counts) }
+    suspects.push(Suspect { condition, evidence, rise, failures })
   }
 
-  Diagnosis { suspects, unexplained: pool.failing, rounds }
+  leanings = leanings_of(candidates, gains)
+  Diagnosis { suspects, unexplained: pool.failing, rounds, leanings }
 }

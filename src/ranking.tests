@@ -33,10 +33,10 @@ test "a runner-up predicts the same bug as its suspect, and not another" {
     + times(100, true, [[0], [1], [2]])
     + times(100, false, [[0], [1], [2]])
     + times(1000, false, [[0], [0], [2]])
-  suspects = diagnose(three_sites, [1; 3], runs.map(run => run.report())).suspects
-  expect suspects.map(suspect => suspect.condition.text) == ["a is true", "b is true"]
-  expect suspects[0].runners_up.map(other => other.condition.text) == ["f() returns < 0"]
-  expect suspects[1].runners_up.is_empty()
+  diagnosis = diagnose(three_sites, [1; 3], runs.map(run => run.report()))
+  expect diagnosis.suspects.map(suspect => suspect.condition.text) == ["a is true", "b is true"]
+  expect diagnosis.runners_up(0).map(other => other.condition.text) == ["f() returns < 0"]
+  expect diagnosis.runners_up(1).is_empty()
 }
 
 test "a failure that didn't sample the suspect stays unexplained" {
@@ -77,7 +77,7 @@ test "each round keeps what deserved blame in it, and what had its blame withhel
     + times(30, false, [[0], [1, 0], []])
     + times(3000, false, [[0], [0, 0], []])
   rounds = diagnose(three_sites, [1, 100, 1], runs.map(run => run.report())).rounds
-  expect rounds.map(round => round.deserving.map(each => each.text)) == [["a is true"], []]
+  expect rounds.map(round => round.deserving.keys().map(each => each.text)) == [["a is true"], []]
   expect rounds.map(round => round.withheld.map(each => each.text))
     == [["b is true"], ["b is true"]]
 }
@@ -105,7 +105,9 @@ fn plain_blame(runs: [model.Run], condition: Condition, periods: [Period?]) -> I
 
 fn plain_round(runs: [model.Run], periods: [Period?]) -> Round {
   candidates = conditions.list(three_sites)
-  deserving = candidates.filter(condition => plain_blame(runs, condition, periods) is not none)
+  deserving = Map.of_pairs(
+    candidates.filter_map(condition => (condition, try plain_blame(runs, condition, periods)))
+  )
 
   // At a period of 1, nothing is withheld.
   dense = periods.map(period => period.map(_ => Period(1)))

@@ -5,7 +5,7 @@ import ./follow_up { FollowUp }
 import ./machine { Crash }
 import ./pool { Run }
 import ./program { Site }
-import ./ranking { Diagnosis, Suspect, adds_up }
+import ./ranking { Diagnosis, adds_up }
 import ./report { Report }
 import ./simulation { Simulation }
 import ./verdict { Verdict }
@@ -104,15 +104,27 @@ fn add_crashes(edit out: Text, reports: [Report], failures: [Run]) {
   }
 }
 
-fn add_suspect(edit out: Text, sites: [Site], reports: [Report], suspect: Suspect) {
-  out.add("{located(sites, suspect.condition)}\n")
+fn add_suspect(
+  edit out: Text,
+  sites: [Site],
+  reports: [Report],
+  diagnosis: Diagnosis,
+  round: Size,
+) {
+  suspect = diagnosis.suspects[round]
+  out.add("\n{round + 1}. {located(sites, suspect.condition)}\n")
+  if diagnosis.goes_with(suspect.condition) is some(earlier) and earlier < round {
+    out.add("   Mostly predicts the failures of suspect {earlier + 1}.\n")
+  }
+
   out.add("   Raises the chance of failure by {percent(suspect.rise, certainty)} points or more:\n")
   out.add("     from {failure_rate(suspect.evidence.seen)} where it was sampled\n")
   out.add("     to {failure_rate(suspect.evidence.held)} where it was seen true\n")
   out.add("   Explains {counted(suspect.failures.size, "failure")}:\n")
   add_crashes(edit out, reports, suspect.failures)
-  if not suspect.runners_up.is_empty() { out.add("   Also predicted by:\n") }
-  for other in suspect.runners_up {
+  runners_up = diagnosis.runners_up(round)
+  if not runners_up.is_empty() { out.add("   Also predicted by:\n") }
+  for other in runners_up {
     points = "+{percent(other.rise, certainty)}"
     out.add("   {points.pad_start(9)}  {located(sites, other.condition)}\n")
   }
@@ -154,9 +166,8 @@ pub fn describe(sites: [Site], simulation: Simulation, diagnosis: Diagnosis) -> 
     out.add("Each suspect is judged on the runs in which none above it was seen true.\n")
   }
 
-  for index, suspect in diagnosis.suspects {
-    out.add("\n{index + 1}. ")
-    add_suspect(edit out, sites, reports, suspect)
+  for round in 0..diagnosis.suspects.size {
+    add_suspect(edit out, sites, reports, diagnosis, round)
   }
 
   unexplained = diagnosis.unexplained

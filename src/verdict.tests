@@ -30,17 +30,21 @@ test "a suspect is confirmed, even if an earlier one took most of its failures" 
   expect verdict_on_c(runs) == (["a is true", "c is true"], :confirmed(1))
 }
 
-test "the same bug is that of the last round in which it deserved blame, and not the biggest" {
+test "the same bug is the one that it mostly predicts, however long it keeps its blame" {
   runs = times(500, true, "ac") + times(100, true, "bc") + times(500, false, "c")
-  expect verdict_on_c(runs) == (["a is true", "b is true"], :same_bug(1))
+  expect verdict_on_c(runs) == (["a is true", "b is true"], :same_bug(0))
 }
 
-test "it's only the same bug if over half of its failures were taken" {
-  // What's left of `c` is no likelier to fail than any other run.
-  rest = times(100, true, "c") + times(500, false, "c") + times(2000, true, "")
-  expect verdict_on_c(times(101, true, "ac") + rest) == (["a is true"], :same_bug(0))
+test "it's only the same bug if that has over half of its gains" {
+  rest = times(100, true, "bc") + times(500, false, "c")
+  expect verdict_on_c(times(101, true, "ac") + rest) == (["a is true", "b is true"], :same_bug(0))
   expect verdict_on_c(times(100, true, "ac") + rest)
-    == (["a is true"], :not_confirmed(Split { failed: 200, passed: 500 }))
+    == (["a is true", "b is true"], :not_confirmed(Split { failed: 200, passed: 500 }))
+}
+
+test "unexplained failures that are no commoner when it's true don't count against it" {
+  rest = times(100, true, "c") + times(500, false, "c") + times(2000, true, "")
+  expect verdict_on_c(times(100, true, "ac") + rest) == (["a is true"], :same_bug(0))
 }
 
 test "what never deserved blame isn't the same bug, though a suspect took all of its failures" {
