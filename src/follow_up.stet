@@ -19,12 +19,16 @@ pub type FollowUp {
   claim every suspect in @diagnosis.suspects { @watched.has(suspect.condition.site) }
   claim every each in @verdicts { each.1.fits(each.0, @diagnosis, @simulation.reports) }
 
+// Whether it's the site of this round's suspect, or of a runner-up that's printed under it.
+spec fn is_named(site: SiteId, first: Diagnosis, round: Size) -> Bool {
+  round < first.suspects.size
+    and (first.suspects[round].condition.site == site
+      or first.runners_up(round).any(other => other.condition.site == site))
+}
+
 spec fn is_promising(site: SiteId, first: Diagnosis, hunches: [SiteId]) -> Bool {
   hunches.has(site)
-    or first.suspects.any(suspect => suspect.condition.site == site)
-    or (any round in 0..first.suspects.size {
-      first.runners_up(round).any(other => other.condition.site == site)
-    })
+    or (any round in 0..first.suspects.size { is_named(site, first, round) })
     or first.rounds.any(round => round.withheld.any(condition => condition.site == site))
 }
 
@@ -32,8 +36,13 @@ fn watched_sites(first: Diagnosis, hunches: [SiteId]) -> Set<SiteId> {
   claim every site: SiteId { result.has(site) == is_promising(site, first, hunches) }
 
   var watched = Set.of(hunches)
-  watched.extend(first.suspects.map(suspect => suspect.condition.site))
   for round in 0..first.suspects.size {
+    invariant every site: SiteId {
+      watched.has(site)
+        == (hunches.has(site) or any earlier in 0..round { is_named(site, first, earlier) })
+    }
+
+    watched.add(first.suspects[round].condition.site)
     watched.extend(first.runners_up(round).map(other => other.condition.site))
   }
 

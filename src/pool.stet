@@ -205,3 +205,24 @@ pub proof fn explained_are_counted(condition: Condition, earlier: [Condition], r
       )
   }
 }
+
+// The failing runs that are left can be counted by their positions or by their reports.
+pub proof fn failures_are_counted(condition: Condition, blamed: [Condition], reports: [Report]) {
+  claim runs_left_by(blamed, reports, true).count(run => saw_true(reports, run, condition))
+    == left_by(blamed, reports)
+      .count(report => condition.is_seen_true(report) and report.crash is not none)
+  claim runs_left_by(blamed, reports, true).count(run => sampled_site(reports, run, condition))
+    == left_by(blamed, reports)
+      .count(report => condition.is_sampled(report) and report.crash is not none)
+
+  explained_are_counted(condition, blamed, reports)
+  prove every n in 0..reports.size + 1 {
+    range_list(0, n)
+        .count(run => is_left(reports, run, blamed, true) and sampled_site(reports, run, condition))
+      == reports[..n].count(
+        report => saw_none(report, blamed)
+          and condition.is_sampled(report)
+          and report.crash is not none
+      )
+  }
+}

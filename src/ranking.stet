@@ -4,9 +4,10 @@ import parallel
 import ./conditions { Condition }
 import ./counting { is_evidence_of }
 import ./evidence { Evidence, Sampling, Split, raises_chance }
-import ./gains { Counts, Gains, predicts }
+import ./gains { Counts, Gains, leans_to, predicts }
 import ./pool {
-  Pool, Run, explained_are_counted, explained_by, is_failure, left_by, runs_left_by, saw_true,
+  Pool, Run, explained_are_counted, explained_by, failures_are_counted, is_failure, left_by,
+  runs_left_by, saw_true,
 }
 import ./program { Site }
 import ./report { Report }
@@ -36,6 +37,10 @@ data Score { rise: Int?, is_withheld: Bool, counts: Counts }
 
 pub spec fn blamed(suspects: [Suspect]) -> List<Condition> {
   suspects.map(suspect => suspect.condition)
+}
+
+spec fn explained(suspects: [Suspect]) -> List<List<Run>> {
+  suspects.map(suspect => suspect.failures)
 }
 
 pub spec fn adds_up(diagnosis: Diagnosis, reports: [Report]) -> Bool {
@@ -115,7 +120,31 @@ spec fn is_score_of(
     and score.is_withheld == (score.rise is none and looks_guilty(condition, candidates, reports))
 }
 
-// Whether the round's lists have just the candidates that these reports put there.
+spec fn is_counted(counts: Counts, condition: Condition, pool: Pool) -> Bool {
+  opaque
+  counts.has_totals(condition, pool.left())
+    and counts.has_failures(condition, pool.failing, pool.reports)
+}
+
+spec fn are_counted(scores: [Score], candidates: [Condition], pool: Pool) -> Bool {
+  opaque
+  scores.size == candidates.size
+    and every at, condition in candidates { is_counted(scores[at].counts, condition, pool) }
+}
+
+spec fn are_gains_of(
+  gains: [Gains],
+  candidates: [Condition],
+  explained: [List<Run>],
+  left: [Run],
+  reports: [Report],
+) -> Bool {
+  opaque
+  gains.size == candidates.size
+    and every at, condition in candidates { gains[at].is_of(condition, explained, left, reports) }
+}
+
+// Whether the round has just the candidates, and the rises, that these reports put there.
 pub spec fn is_round_of(
   round: Round,
   candidates: [Condition],
@@ -129,6 +158,9 @@ pub spec fn is_round_of(
     round.deserving.has(condition) == (is_candidate and deserves)
       and round.withheld.has(condition)
         == (is_candidate and not deserves and looks_guilty(condition, candidates.size, reports))
+      and if round.deserving.get(condition) is some(rise) {
+        has_rise(condition, rise, candidates.size, periods, reports)
+      }
   }
 }
 
@@ -206,6 +238,7 @@ fn strongest(scores: [Score]) -> Size? {
 fn score_of(pool: Pool, condition: Condition, candidates: Size, periods: [Period?]) -> Score {
   claim has_rise(condition, result.rise, candidates, periods, pool.left())
   claim is_score_of(result, condition, candidates, periods, pool.left())
+  claim is_counted(result.counts, condition, pool)
 
   evidence = pool.evidence(condition)
   prove every other: Evidence {
@@ -218,6 +251,7 @@ fn score_of(pool: Pool, condition: Condition, candidates: Size, periods: [Period
   period = periods[condition.site] else panic("a candidate's site has a period")
   sampling = Sampling { period, missed }
   proof counting.counts_runs(evidence, pool.left(), condition)
+  proof failures_are_counted(condition, pool.blamed, pool.reports)
   prove sampling == sampling_of(condition, periods, pool.left())
   rise = evidence.blame(candidates, sampling)
   is_withheld = rise is none and evidence.rise(candidates) is not none
@@ -234,6 +268,8 @@ fn scores_of(candidates: [Condition], periods: [Period?], pool: Pool) -> List<Sc
     is_score_of(result[at], condition, candidates.size, periods, pool.left())
   }
 
+  claim are_counted(result, candidates, pool)
+
   parallel.map(candidates, condition => score_of(pool, condition, candidates.size, periods))
 }
 
@@ -249,6 +285,10 @@ fn round_of(candidates: [Condition], scores: [Score]) -> Round {
       == any at in 0..scores.size { candidates[at] == condition and scores[at].is_withheld }
   }
 
+  claim every condition, rise in result.deserving {
+    any at in 0..scores.size { candidates[at] == condition and scores[at].rise == rise }
+  }
+
   var deserving = Map<Condition, Int>(), withheld = List<Condition>()
   for at, condition in candidates {
     if scores[at].rise is some(rise) { deserving[condition] = rise }
@@ -258,11 +298,48 @@ fn round_of(candidates: [Condition], scores: [Score]) -> Round {
   Round { deserving, withheld }
 }
 
+fn first_gains(scores: [Score]) -> List<Gains> {
+  claim every candidates: List<Condition>, pool: Pool {
+    if pool.blamed == [] and are_counted(scores, candidates, pool) {
+      are_gains_of(result, candidates, [], pool.failing, pool.reports)
+    }
+  } by {
+    prove left_by([], pool.reports) == pool.reports
+  }
+
+  scores.map(score => Gains(score.counts))
+}
+
+// The scores are those of the round after the suspect's.
+fn add_suspect(edit gains: List<Gains>, scores: [Score]) {
+  claim every candidates: List<Condition>, explained: List<List<Run>>, before: List<Run>, taken: List<Run>, pool: Pool {
+    if are_gains_of(old gains, candidates, explained, before, pool.reports)
+        and is_permutation(taken + pool.failing, before)
+        and are_counted(scores, candidates, pool) {
+      are_gains_of(gains, candidates, explained + [taken], pool.failing, pool.reports)
+    }
+  }
+
+  for at, edit each in gains { each.add_suspect(scores[at].counts) }
+}
+
 fn leanings_of(candidates: [Condition], gains: [Gains]) -> Map<Condition, Size> {
-  require gains.size == candidates.size
+  claim every condition: Condition, round: Size, explained: List<List<Run>>, left: List<Run>, reports: List<Report> {
+    if are_gains_of(gains, candidates, explained, left, reports) {
+      (result.get(condition) == round)
+        == (candidates.has(condition) and leans_to(condition, round, explained, left, reports))
+    }
+  }
 
   var leanings = Map<Condition, Size>()
   for at, condition in candidates {
+    invariant every each: Condition, round: Size, explained: List<List<Run>>, left: List<Run>, reports: List<Report> {
+      if are_gains_of(gains, candidates, explained, left, reports) {
+        (leanings.get(each) == round)
+          == (candidates[..at].has(each) and leans_to(each, round, explained, left, reports))
+      }
+    }
+
     if gains[at].leaning() is some(round) { leanings[condition] = round }
   }
 
@@ -276,25 +353,58 @@ pub fn Diagnosis.goes_with(self, condition: Condition) -> Size? {
   if @rounds[round].deserving.has(condition) { round } else { none }
 }
 
-// Returns the best conditions that go with this round's suspect, with no more than one from each of
-// the other sites.
-pub fn Diagnosis.runners_up(self, round: Size) -> List<RunnerUp> {
-  site = @suspects[round].condition.site
-  var others = List<RunnerUp>()
-  for condition, rise in @rounds[round].deserving {
-    if condition.site != site and @goes_with(condition) == round {
-      others.push(RunnerUp { condition, rise })
+// Whether there are up to three, best first, and each from a different site. One is only left out
+// for another at its own site, or for three, that are at least as good.
+spec fn are_best_of(best: [RunnerUp], all: [RunnerUp]) -> Bool {
+  best.size <= 3
+    and (every each in best { all.has(each) })
+    and (every i in 0..best.size {
+      every j in i + 1..best.size {
+        best[i].condition.site != best[j].condition.site and best[i].rise >= best[j].rise
+      }
+    })
+    and every other in all {
+      best.any(each => each.condition.site == other.condition.site and each.rise >= other.rise)
+        or (best.size == 3 and best.all(each => each.rise >= other.rise))
     }
-  }
+}
 
-  others.sort_by(each => -each.rise)
+// A tie goes to the one that's first.
+fn best_of(all: [RunnerUp]) -> List<RunnerUp> {
+  claim are_best_of(result, all)
+
+  sorted = all.sorted_by(each => -each.rise)
   var best = List<RunnerUp>()
-  for each in take others {
+  for at, each in sorted {
+    invariant are_best_of(best, sorted[..at])
+
     if best.size == max_runners_up { break }
     if best.all(other => other.condition.site != each.condition.site) { best.push(each) }
   }
 
   best
+}
+
+// Returns the conditions at other sites that go with this round's suspect, in the candidates'
+// order.
+fn Diagnosis.going_with(self, round: Size) -> List<RunnerUp> {
+  claim every each: RunnerUp {
+    result.has(each)
+      == (@goes_with(each.condition) == round
+        and each.condition.site != @suspects[round].condition.site
+        and @rounds[round].deserving.get(each.condition) == each.rise)
+  }
+
+  site = @suspects[round].condition.site
+  @rounds[round].deserving
+    .map((condition, rise) => RunnerUp { condition, rise })
+    .filter(each => each.condition.site != site and @goes_with(each.condition) == round)
+}
+
+pub fn Diagnosis.runners_up(self, round: Size) -> List<RunnerUp> {
+  claim are_best_of(result, @going_with(round))
+
+  best_of(@going_with(round))
 }
 
 // `periods` has the one at which each site was sampled. A site with none has no candidates, so it
@@ -381,6 +491,20 @@ pub fn diagnose(sites: [Site], periods: [Period?], reports: [Report]) -> Diagnos
 
   claim every at, suspect in result.suspects { result.rounds[at].deserving.has(suspect.condition) }
 
+  // No condition leans to a suspect that isn't there, so `goes_with` always has an answer.
+  claim every condition: Condition {
+    if result.leanings.get(condition) is some(round) { round < result.suspects.size }
+  }
+
+  // A condition goes with a suspect just when it deserved blame in that round, and has over half of
+  // its gains there.
+  claim every condition: Condition, round: Size {
+    (result.goes_with(condition) == round)
+      == (round < result.suspects.size
+        and result.rounds[round].deserving.has(condition)
+        and leans_to(condition, round, explained(result.suspects), result.unexplained, reports))
+  }
+
   // Nothing goes with a suspect whose failures it doesn't predict.
   claim every condition: Condition {
     if result.goes_with(condition) is some(round) {
@@ -392,7 +516,7 @@ pub fn diagnose(sites: [Site], periods: [Period?], reports: [Report]) -> Diagnos
   prove candidates == candidates_at(sites, periods)
   var pool = Pool(sites.size, reports), suspects = List<Suspect>()
   var scores = scores_of(candidates, periods, pool), rounds = List<Round>()
-  var gains = scores.map(score => Gains(score.counts))
+  var gains = first_gains(scores)
   loop {
     invariant every run: Int {
       suspects.sum(suspect => suspect.failures.count(each => each == run))
@@ -434,6 +558,8 @@ pub fn diagnose(sites: [Site], periods: [Period?], reports: [Report]) -> Diagnos
 
     invariant every at, suspect in suspects { rounds[at].deserving.has(suspect.condition) }
 
+    invariant are_gains_of(gains, candidates, explained(suspects), pool.failing, reports)
+
     current = round_of(candidates, scores)
     prove is_round_of(current, candidates, periods, pool.left())
     prove pool.blamed[..rounds.size] == pool.blamed
@@ -452,10 +578,17 @@ pub fn diagnose(sites: [Site], periods: [Period?], reports: [Report]) -> Diagnos
     failures = pool.set_aside(condition)
     prove failures.size == evidence.held.failed > 0
     scores = scores_of(candidates, periods, pool)
-    for at, edit each in gains { each.add_suspect(scores[at].counts) }
+    add_suspect(edit gains, scores)
+    prove are_gains_of(gains, candidates, explained(suspects) + [failures], pool.failing, reports)
     suspects.push(Suspect { condition, evidence, rise, failures })
   }
 
   leanings = leanings_of(candidates, gains)
+  prove every condition: Condition {
+    if leanings.get(condition) is some(round) {
+      leans_to(condition, round, explained(suspects), pool.failing, reports)
+    }
+  }
+
   Diagnosis { suspects, unexplained: pool.failing, rounds, leanings }
 }
