@@ -40,6 +40,20 @@ expect_suspects 50
 grep -q ' + 0 unexplained' out
 [ "$(grep -c ': confirmed as follow-up suspect' both)" = 50 ]
 
+# Each of 50 bugs has 20 branches that show it, and a suspect lists only its own bug's.
+awk 'BEGIN {
+  print "fn main()"
+  print "bug = input 100"
+  for (i = 0; i < 1000; i++) {
+    print "if bug == " i % 50 " goto past" i
+    print "past" i ":"
+  }
+  print "check bug >= 50"
+}' > echoes
+"$PROGRAM" echoes --one-in 1 > out
+expect_suspects 50
+awk '/^[0-9]+\. / { bug = $4 } /^ +\+/ && $4 == bug { own++ } END { exit own != 150 }' out
+
 # The answer doesn't depend on how many cores share the work.
 if taskset -c 0 true 2> /dev/null; then
   "$PROGRAM" > all_cores
