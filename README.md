@@ -97,8 +97,8 @@ with one suspect or with none, and that decides three things:
 
 The reports can't always settle which bug is which:
 - A suspect with that line may be the earlier bug again, or a second bug that shares a sign with it.
-- A suspect that's true in most runs can take in a separate bug. It takes most of that bug's failures,
-  so that bug's conditions may go with it.
+- A suspect that's true in most runs can take in a separate bug. It may take most of that bug's
+  failures, and then that bug's conditions may go with it.
 - A sign that's shared evenly by several bugs may go with none.
 - With sparse sampling, most of a condition's failures may stay unexplained. It then goes with none,
   so two suspects without that line may still be one bug. A follow-up can show that.
@@ -202,6 +202,15 @@ of is the statistics in src/evidence.stet.
 - A list of crash lines has one line for each way that its runs crashed, with the right count, and
   they add up to the number of those runs.
 
+**Which bug a condition goes with**
+- A condition goes with a suspect just when it deserved blame in that round, and has over half of its
+  gains there, by an exact count of all the batch's reports. So it goes with one suspect at most.
+- Whatever goes with a suspect has that suspect's failures commoner in the runs that saw it true than
+  in all that sampled its site.
+- A suspect's runners-up all go with it, and have their rises in its round, best first. There are up
+  to three, each from a different site and none from the suspect's. One is only left out for another at
+  its own site, or for three, that are at least as good.
+
 **Follow-up**
 - Each round's record, down to the last, has just the conditions that deserved blame in it, and just
   those whose blame was withheld. The watched sites are just those of the suspects, their runners-up,
@@ -210,15 +219,16 @@ of is the statistics in src/evidence.stet.
   limit on steps. Its failures add up to its own total, and it blames only watched sites.
 - Each first suspect gets one verdict, in order. It's the first that fits the follow-up's reports and
   rounds, with the right counts. It's only confirmed, or called the same bug as K, if it deserved blame
-  in K's round.
+  in K's round. Unless it's confirmed, it's called the same bug as K just when it goes with K.
 
 ## What's only tested
 - The scoring. It's proved that a suspect's runs failed more often in the reports, but luck or skewed
   sampling can do that for an innocent condition. That the scoring clears those, that it blames real
   causes, and that its estimate is right are only tested. Its limits are tested on worked examples.
 - The rest of the summary: that each list of crash lines stands under the right heading, and the
-  numbers in those headings, are read back from drawn summaries. The percentages, the conditions'
-  words and the runners-up are tested on worked examples, as is that the command prints it all.
+  numbers in those headings, are read back from drawn summaries. So are the "Mostly predicts" lines and
+  the printed runners-up, with the order of their ties. The percentages and the conditions' words are
+  tested on worked examples, as is that the command prints it all.
 - That the machine tells the sampler what really happened, that each run ends with one report, that
   the ranking is given the rates that the sampler used, and that sites are numbered in order of line.
 - That a follow-up's runs are those of a larger `--runs`, with every visit to a watched site and none to
