@@ -1,7 +1,11 @@
 # Notes
 
 ## Open questions
-None.
+- What should `--follow-up-seed` do when its runs include some of the first batch's? That's so whenever
+  it equals `--seed`, which is 1 by default. The ticket allows any seed, but rule 10 says that no run is
+  in both batches, since a suspect could be confirmed by the very luck that got it blamed. For now, rule
+  10 stands and such a seed is refused. Making other runs in their place would break the promise that
+  `--seed S --runs N` shows them again.
 
 ## Rules that must always hold
 1. Every failure is counted once: in each batch, those assigned to the suspects and those left
@@ -16,7 +20,7 @@ None.
    failure in the runs that earlier suspects left, so a common bug doesn't hide a rare one.
 5. Sampling never changes what a run does, and a report holds only what really happened in its run.
 6. Sampling is fair: each visit to a site has the same chance, whatever the rhythm of the program.
-7. The same program, options and seed give the same answer.
+7. The same program, options and seeds give the same answer.
 8. A clear cause is found, however long the loop that it's in, even if it cuts that loop short, or a
    commoner bug stops runs before it. README.md gives the limits where sampling is sparse.
 9. About 1 round in 100, at most, blames any innocent condition by luck. That includes one that's
@@ -31,6 +35,8 @@ None.
 14. In a batch, a condition goes with one suspect at most, and only if it deserved blame in that
     suspect's round. The verdicts, the runners-up and the "Mostly predicts" line all follow that one
     answer. It never changes the suspects, their order, their rises or their failures.
+15. With `--follow-up-seed S`, the follow-up's N runs are those of `--seed S --runs N`, with the same
+    `--max-steps`, whatever the first batch was. The option never changes which sites are watched.
 
 ## Other rules
 - A condition passes the test of luck if it's seen true in more of the failing runs than of the
@@ -61,6 +67,8 @@ None.
 - The budget is for an average run, as the pilot measured it. A site that the pilot never reached is
   sampled at every visit. The pilot isn't counted in the summary.
 - The first summary is printed before the follow-up's runs begin.
+- A `--follow-up-seed` that would repeat runs is only refused if there's a site to watch. So the refusal
+  comes after the first batch has been run, and in place of its summary.
 - A mistake in the program's text is reported before a `--watch` line that has no site.
 - A report's size in the summary counts its packed samples, and not how the run ended.
 - Division rounds toward zero, and a remainder has the dividend's sign.
