@@ -18,14 +18,41 @@ pub data Setup { runs: Size, seed: Int, max_steps: Size, first_run: Size = 0 }
 // `visits` is how many samples there would be if nothing were skipped.
 pub data Simulation { reports: List<Report> = [], samples: Int = 0, visits: Int = 0 }
 
+inline fn Setup.inputs(self, run: Int) -> random.Rng {
+  random.stream(@seed, 2 * (@first_run + run))
+}
+
+// A generator's first number is enough to tell it from the others.
+fn Setup.fingerprint(self, run: Int) -> u64 {
+  var inputs = @inputs(run)
+  inputs.next()
+}
+
+fn Setup.starts_within(self, other: Setup) -> Bool {
+  start = @fingerprint(0)
+  for run in 0..other.runs {
+    if other.fingerprint(run) == start { return true }
+  }
+
+  false
+}
+
+// Whether some run is in both. Comparing seeds isn't enough, since a seed only says where its runs
+// begin on a cycle that other seeds share. Two stretches of that overlap if one starts in the
+// other.
+pub fn Setup.shares_a_run(self, other: Setup) -> Bool {
+  require @runs > 0, other.runs > 0
+
+  @starts_within(other) or other.starts_within(self)
+}
+
 // Inputs and countdowns come from different streams, so a run does the same however it's sampled.
 fn simulate_batch(program: Program, periods: [Period?], setup: Setup, batch: Int) -> Simulation {
   var machine = Machine.new(), sampler = Sampler(periods, random.stream(setup.seed, 2 * batch + 1))
   var reports = List<Report>(), visits = 0
   first = batch * batch_runs
   for run in first..min(first + batch_runs, setup.runs) {
-    inputs = random.stream(setup.seed, 2 * (setup.first_run + run))
-    crash = machine.run(program, setup.max_steps, inputs, (site, outcome) => {
+    crash = machine.run(program, setup.max_steps, setup.inputs(run), (site, outcome) => {
       visits += 1
       sampler.visit(site, outcome)
     })

@@ -1,4 +1,5 @@
 import ./assembler
+import ./report
 
 // It goes round a loop 200 times, and fails if any of its inputs there was 0.
 const looping = """
@@ -57,6 +58,35 @@ test "later runs are those that a longer simulation would have added, at just th
   expect later.reports.map(report => report.crash) == whole[first_run..].map(report => report.crash)
   expect later.reports.map(report => report.sightings())
     == whole[first_run..].map(report => report.sightings().filter(seen => seen.site != 1))
+}
+
+// Each run's report spells out 64 random bits of its inputs, so no two runs look alike by chance.
+fn spelled_runs(setup: Setup) -> List<List<report.Sighting>> {
+  bits = List.filled_by(64, at => "x = input 2\nif x == 0 goto past{at}\npast{at}:\n")
+  program = assembler.assemble("fn main()\n{bits.join("")}")
+  simulate_runs(program, uniform_periods(program, 1), setup).reports.map(run => run.sightings())
+}
+
+// Adding this to a seed skips its first run.
+const one_run_on = -1_028_001_813_962_170_200
+
+type Few = Int where 1 <= it <= 8
+type Shift = Int where -10 <= it <= 10
+
+test "two setups share a run just when their reports show one, even under different seeds" (
+  seed: Int,
+  runs: [Few; 2],
+  first_run: Few,
+  shift: Shift,
+  is_nudged: Bool,
+) {
+  one = Setup { runs: runs[0], seed, max_steps: 999, first_run: first_run - 1 }
+  other_seed = seed +% shift *% one_run_on +% Int(is_nudged)
+  other = Setup { runs: runs[1], seed: other_seed, max_steps: 999 }
+  made = spelled_runs(one)
+  expect one.shares_a_run(other) == spelled_runs(other).any(run => made.has(run))
+  expect one.shares_a_run(other)
+    == (not is_nudged and -other.runs < shift - one.first_run < one.runs)
 }
 
 test "busy sites get long periods, and quiet or unreached ones are always sampled" {
