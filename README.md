@@ -5,11 +5,12 @@ branch directions and signs of returned values from each run, and ranks the cond
 predict each separate bug.
 
     stet build -o tmp/bugloc
-    tmp/bugloc                                  # the built-in shop, which has five planted bugs
-    tmp/bugloc examples/shop.asm --runs 100000  # the same program, read from a file
-    tmp/bugloc --one-in 100                     # sample one visit in 100 everywhere
-    tmp/bugloc --one-in 10 --follow-up 10000    # then look closely at the promising sites
-    tmp/bugloc --follow-up 10000 --watch 26     # and at line 26 too
+    tmp/bugloc                                       # the built-in shop, which has five planted bugs
+    tmp/bugloc examples/shop.asm --runs 100000       # the same program, read from a file
+    tmp/bugloc --one-in 100                          # sample one visit in 100 everywhere
+    tmp/bugloc --one-in 10 --follow-up 10000         # then look closely at the promising sites
+    tmp/bugloc --follow-up 10000 --watch 26          # and at line 26 too
+    tmp/bugloc --follow-up 10000 --follow-up-seed 2  # follow up on the runs of another seed
     tmp/bugloc --help
 
 Part of what the first run prints:
@@ -128,6 +129,18 @@ It's the first of these that fits:
 | `confirmed as follow-up suspect K` | That's the very same condition |
 | `same bug as follow-up suspect K` | It goes with K in the follow-up |
 | `not confirmed, true in 481 failing and 4,254 passing runs` | Neither. The counts are over all the follow-up's runs. It may still be guilty, since the runs may be too few, or several bugs may share it |
+
+**Other runs.** With `--follow-up-seed S`, the follow-up makes the runs of `--seed S --runs N` instead,
+with the same `--max-steps`. So you can retry a `not confirmed` on other runs, keep the follow-up's
+runs fixed while you vary the first batch, or look at them again later with `--one-in 1`. The first
+summary and the watched sites don't change, and the heading names the seed:
+
+    Follow-up on lines 3, 7, with seed 2:
+
+S has the range of `--seed`, and needs `--follow-up`. **It must differ from `--seed`, which is 1 by
+default,** or the follow-up would repeat the first batch's runs, and could confirm a suspect by the
+very luck that got it blamed. That's a wrong option, as is the very rare other seed whose runs overlap
+the first batch's. With no site to watch, no runs are made, so no seed is refused.
 
 **What it lifts.** At the watched sites, it's as good as `--one-in 1`:
 - No failure stays unexplained for having missed its suspect, so the counts show which bug costs most.

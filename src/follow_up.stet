@@ -8,8 +8,10 @@ import ./sampler { Period }
 import ./simulation { Setup, Simulation }
 import ./verdict { Verdict, judge }
 
-// `verdicts` has one for each of the first batch's suspects, in their order.
+// `seed` is the one that was chosen for it, if any. `verdicts` has one for each of the first
+// batch's suspects, in their order.
 pub type FollowUp {
+  pub readonly seed: Int?,
   pub readonly watched: Set<SiteId>,
   pub readonly simulation: Simulation,
   pub readonly diagnosis: Diagnosis,
@@ -59,14 +61,37 @@ fn periods_for(watched: Set<SiteId>, site_count: Size) -> List<Period?> {
   List.filled_by(site_count, site => if watched.has(u32(site)) { some(1) } else { none })
 }
 
-// Makes this many more runs after those of `setup`, whose diagnosis was `first`. Returns none, and
-// makes no runs, if there's no site to watch.
+fn later_setup(setup: Setup, runs: Size, seed: Int?) -> Setup {
+  match seed {
+    some(chosen) => Setup { ..setup, runs, seed: chosen, first_run: 0 }
+    none => Setup { ..setup, runs, first_run: setup.first_run + setup.runs }
+  }
+}
+
+// Whether `run` would make one of the first batch's runs again. A suspect could then be confirmed
+// by the very luck that got it blamed.
+pub fn would_repeat(
+  setup: Setup,
+  first: Diagnosis,
+  hunches: [SiteId],
+  runs: Size,
+  seed: Int?,
+) -> Bool {
+  seed is not none
+    and not watched_sites(first, hunches).is_empty()
+    and later_setup(setup, runs, seed).shares_a_run(setup)
+}
+
+// Follows up the runs of `setup`, whose diagnosis was `first`, with this many more. They're the
+// first runs of `seed` if there is one, and otherwise those that come next. Returns none, and makes
+// no runs, if there's no site to watch.
 pub fn run(
   program: Program,
   setup: Setup,
   first: Diagnosis,
   hunches: [SiteId],
   runs: Size,
+  seed: Int?,
 ) -> FollowUp? {
   claim every site: SiteId {
     is_promising(site, first, hunches) == (result is some(second) and second.watched.has(site))
@@ -74,14 +99,16 @@ pub fn run(
 
   claim if result is some(second) { not second.watched.is_empty() }
 
-  // It asks for just the runs that come next.
+  // It asks for just the chosen seed's first runs, or else the runs that come next.
   claim if result is none { simulation.simulate_runs never called }
   claim before simulation.simulate_runs(_, _, asked) {
-    asked.first_run == setup.first_run + setup.runs
+    asked.first_run == (if seed is none { setup.first_run + setup.runs } else { 0 })
       and asked.runs == runs
-      and asked.seed == setup.seed
+      and asked.seed == (seed else setup.seed)
       and asked.max_steps == setup.max_steps
   }
+
+  claim if result is some(second) { second.seed == seed }
 
   // Each first suspect gets one verdict, and none is upheld unless these runs blame it.
   claim if result is some(second) {
@@ -116,12 +143,11 @@ pub fn run(
   if watched.is_empty() { return none }
 
   periods = periods_for(watched, program.sites.size)
-  later = Setup { ..setup, runs, first_run: setup.first_run + setup.runs }
-  simulated = simulation.simulate_runs(program, periods, later)
+  simulated = simulation.simulate_runs(program, periods, later_setup(setup, runs, seed))
   diagnosis = ranking.diagnose(program.sites, periods, simulated.reports)
   verdicts = first.suspects.map(
     suspect => (suspect.condition, judge(suspect.condition, diagnosis, simulated.reports))
   )
 
-  FollowUp { watched, simulation: simulated, diagnosis, verdicts }
+  FollowUp { seed, watched, simulation: simulated, diagnosis, verdicts }
 }

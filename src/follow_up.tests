@@ -1,6 +1,7 @@
 import ./assembler
 import ./evidence { Evidence, Split }
 import ./ranking { Round, Suspect }
+import ./report { Report }
 
 fn at(site: SiteId) -> Condition { Condition { site, outcomes: 0b010, text: "a is true" } }
 
@@ -38,35 +39,13 @@ const two_bugs = """
     return b
   """
 
-type Runs = Int where 1 <= it <= 600
-type Sparseness = Int where 1 <= it <= 8
-
-test "each failure of the next runs goes to the first suspect that was really true in it" (
-  first_runs: Runs,
-  runs: Runs,
-  period: Sparseness,
-  seed: Int,
-  has_hunch: Bool,
-) {
-  program = assembler.assemble(two_bugs)
-  setup = Setup { runs: first_runs, seed, max_steps: 999 }
-  periods = simulation.uniform_periods(program, period)
-  sparse = simulation.simulate_runs(program, periods, setup).reports
-  first = ranking.diagnose(program.sites, periods, sparse)
-  hunches: List<SiteId> = if has_hunch { [2] } else { [] }
-  second = run(program, setup, first, hunches, runs) else {
-    expect first.suspects.is_empty() and not has_hunch
-    return
-  }
-
-  longer = Setup { ..setup, runs: first_runs + runs }
-  all = simulation.simulate_runs(program, simulation.uniform_periods(program, 1), longer).reports
-  whole = all[first_runs..]
+// Compares a follow-up with `whole`, the same runs with every visit to every site sampled.
+fn expect_runs(second: FollowUp, first: Diagnosis, whole: [Report]) {
   expect second.simulation.reports.map(report => (report.crash, report.sightings())) == whole.map(
     report => (report.crash, report.sightings().filter(seen => second.watched.has(seen.site)))
   )
 
-  var left = List.filled_by(runs, at => at).filter(at => whole[at].failed())
+  var left = List.filled_by(whole.size, at => at).filter(at => whole[at].failed())
   for suspect in second.diagnosis.suspects {
     expect second.watched.has(suspect.condition.site)
     expect suspect.failures == left.filter(at => suspect.condition.in_run(whole[at]) == :seen_true)
@@ -75,4 +54,44 @@ test "each failure of the next runs goes to the first suspect that was really tr
 
   expect second.diagnosis.unexplained == left
   expect second.verdicts.map(each => each.0) == first.suspects.map(suspect => suspect.condition)
+}
+
+type Runs = Int where 1 <= it <= 600
+type Sparseness = Int where 1 <= it <= 8
+
+test "each failure of a follow-up's runs goes to the first suspect that was really true in it" (
+  first_runs: Runs,
+  runs: Runs,
+  period: Sparseness,
+  seed: Int,
+  chosen_seed: Int,
+  has_hunch: Bool,
+) {
+  program = assembler.assemble(two_bugs)
+  setup = Setup { runs: first_runs, seed, max_steps: 999 }
+  periods = simulation.uniform_periods(program, period)
+  sparse = simulation.simulate_runs(program, periods, setup).reports
+  first = ranking.diagnose(program.sites, periods, sparse)
+  hunches: List<SiteId> = if has_hunch { [2] } else { [] }
+  next = run(program, setup, first, hunches, runs, none) else {
+    expect first.suspects.is_empty() and not has_hunch
+    expect not would_repeat(setup, first, hunches, runs, seed)
+    expect run(program, setup, first, hunches, runs, chosen_seed) is none
+    return
+  }
+
+  everywhere = simulation.uniform_periods(program, 1)
+  longer = Setup { ..setup, runs: first_runs + runs }
+  expect_runs(
+    next,
+    first,
+    simulation.simulate_runs(program, everywhere, longer).reports[first_runs..],
+  )
+
+  expect would_repeat(setup, first, hunches, runs, chosen_seed) == (chosen_seed == seed)
+  if chosen_seed == seed { return }
+  seeded = run(program, setup, first, hunches, runs, chosen_seed) else panic("a site is watched")
+  expect seeded.watched == next.watched
+  alone = Setup { runs, seed: chosen_seed, max_steps: 999 }
+  expect_runs(seeded, first, simulation.simulate_runs(program, everywhere, alone).reports)
 }

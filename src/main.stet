@@ -26,13 +26,18 @@ data Options {
   max_steps: Count = 100_000,  // a run that needs more instructions than this fails as a hang
   seed: Int = 1,               // chooses the runs' inputs and the countdowns
   follow_up: Count?,           // then make N more runs, sampling every visit to the promising sites
+  follow_up_seed: Int?,        // chooses the follow-up's runs, and must differ from --seed
   watch: List<Int>,            // have the follow-up watch this line's branch or kept call too
 }
   where budget is none or one_in is none, "--budget and --one-in can't be used together",
+    follow_up_seed is none or follow_up is not none, "--follow-up-seed needs --follow-up",
     watch.is_empty() or follow_up is not none, "--watch needs --follow-up"
 
 Options is cli.Cli {
-  program as "PROGRAM", runs as "-n --runs", watch as "--watch LINE"
+  program as "PROGRAM",
+  runs as "-n --runs",
+  follow_up_seed as "--follow-up-seed S",
+  watch as "--watch LINE"
 }
 
 fn load(file: cli.File?) -> Program {
@@ -48,8 +53,8 @@ fn site_on(program: Program, line: Int) -> SiteId {
 
 fn print(text: Str) { io.with_stdout(add => add(text)) }
 
-// Prints the first summary, and returns its diagnosis. The reports aren't kept for a follow-up.
-fn first_batch(program: Program, setup: Setup, options: Options) -> Diagnosis {
+// Returns the first diagnosis and its summary. The reports aren't kept for a follow-up.
+fn first_batch(program: Program, setup: Setup, options: Options) -> (Diagnosis, Text) {
   periods = match options.one_in {
     some(period) => simulation.uniform_periods(program, period)
     none => simulation.tuned_periods(program, setup, u32(options.budget else default_budget))
@@ -57,15 +62,20 @@ fn first_batch(program: Program, setup: Setup, options: Options) -> Diagnosis {
 
   simulated = simulation.simulate_runs(program, periods, setup)
   diagnosis = ranking.diagnose(program.sites, periods, simulated.reports)
-  print(summary.describe(program.sites, simulated, diagnosis))
-  diagnosis
+  text = summary.describe(program.sites, simulated, diagnosis)
+  (diagnosis, text)
 }
 
 fn locate_bugs(program: Program, options: Options, hunches: [SiteId]) {
   setup = Setup { runs: options.runs, seed: options.seed, max_steps: options.max_steps }
-  first = first_batch(program, setup, options)
-  runs = options.follow_up else return
-  second = follow_up.run(program, setup, first, hunches, runs)
+  (first, first_summary) = first_batch(program, setup, options)
+  runs = options.follow_up else return print(first_summary)
+  if follow_up.would_repeat(setup, first, hunches, runs, options.follow_up_seed) {
+    fail cli.invalid("bugloc", "--follow-up-seed would repeat runs of --seed {setup.seed}")
+  }
+
+  print(first_summary)
+  second = follow_up.run(program, setup, first, hunches, runs, options.follow_up_seed)
   print(summary.describe_follow_up(program.sites, second))
 }
 
@@ -80,7 +90,10 @@ fn main() -> u8 {
 
   hunches = options.watch.map(line => site_on(program, line)) catch e { return cli.report(e) }
   locate_bugs(program, options, hunches) catch e {
-    return io.report(3, "bugloc: output was lost: {e}")
+    return match e {
+      cli.Error(wrong) => cli.report(wrong)
+      io.Error(reason) => io.report(3, "bugloc: output was lost: {reason}")
+    }
   }
 
   0

@@ -82,9 +82,25 @@ test "a follow-up leaves the first summary as it was, and makes the next runs" w
   })
 }
 
-test "with no site to watch, a follow-up makes no runs" with scenarios {
+test "a follow-up with a seed makes that seed's runs, whatever the first batch" with scenarios {
+  seed = each("0", "2", "-1000", "9223372036854775807", "-9223372036854775808")
+  batch = each("-n 400", "-n 700 --seed 9 --one-in 2")
   with_tool(() => {
-    expect run_command("sound -n 1 --follow-up 4294967295")
+    first = run_command("divider {batch}").stdout
+    alone = run_command("divider -n 300 --seed {seed} --one-in 1").stdout
+    expect run_command("divider {batch} --follow-up 300 --follow-up-seed {seed}") == CommandResult {
+      stdout: "{first}\nFollow-up on line 2, with seed {seed}:\n{alone}"
+        + "\nVerdicts on the first suspects:\n"
+        + "1. pick() returns == 0 (line 2, in main): confirmed as follow-up suspect 1\n",
+    }
+  })
+}
+
+test "with no site to watch, a follow-up makes no runs" with scenarios {
+  // Even the first batch's seed repeats nothing then.
+  seed = each("", " --follow-up-seed 5", " --follow-up-seed 1")
+  with_tool(() => {
+    expect run_command("sound -n 1 --follow-up 4294967295{seed}")
       == CommandResult { stdout: run_command("sound -n 1").stdout + "\nNothing to follow up.\n" }
   })
 }
@@ -98,6 +114,32 @@ fn expect_refusal(command: Str, words: Str) {
 test "a follow-up has the range of --runs" with scenarios {
   runs = each("0", "-1", "4294967296", "x")
   with_tool(() => expect_refusal("divider --follow-up {runs}", "--follow-up"))
+}
+
+test "a follow-up's seed needs a follow-up, and has the range of --seed" with scenarios {
+  with_tool(() => {
+    expect_refusal("--follow-up-seed 2", "--follow-up-seed needs --follow-up")
+    for seed in ["9223372036854775808", "-9223372036854775809", "1,000", "1.5", "x", ""] {
+      expect_refusal("--follow-up 100 --follow-up-seed {seed}", "--follow-up-seed")
+    }
+  })
+}
+
+test "a follow-up's seed is refused just when a run would be in both batches" with scenarios {
+  repeats = "--follow-up-seed would repeat runs of --seed"
+  with_tool(() => {
+    expect_refusal("divider -n 400 --follow-up 1 --follow-up-seed 1", repeats)
+    expect_refusal("divider -n 1 --seed -7 --follow-up 400 --follow-up-seed -7 --watch 2", repeats)
+
+    // This seed's runs are those of seed 1, from its 401st on.
+    later = "-5372355963257944447"
+    expect_refusal("divider -n 401 --follow-up 100 --follow-up-seed {later}", repeats)
+    expect_refusal("divider -n 100 --seed {later} --follow-up 401 --follow-up-seed 1", repeats)
+    expect run_command("divider -n 100 --seed {later} --follow-up 400 --follow-up-seed 1").stdout
+      .contains("with seed 1:\n400 runs: 312 passed and 88 failed.\n")
+    expect run_command("divider -n 400 --follow-up 100 --follow-up-seed {later}").stdout
+      .contains("with seed {later}:\n100 runs: 83 passed and 17 failed.\n")
+  })
 }
 
 test "a watched line needs a follow-up, and a branch or a kept call" with scenarios {
@@ -127,6 +169,7 @@ test "the help covers the follow-up's options" with scenarios {
   with_tool(() => {
     help = run_command("--help").stdout
     expect help.contains("--follow-up N") and help.contains("--watch LINE")
+    expect help.contains("--follow-up-seed S")
   })
 }
 

@@ -202,7 +202,8 @@ pub fn describe_follow_up(sites: [Site], follow_up: FollowUp?) -> Text {
   second = follow_up else return "\nNothing to follow up.\n"
   lines = second.watched.map(site => sites[site].line).sorted()
   noun = if lines.size == 1 { "line" } else { "lines" }
-  "\nFollow-up on {noun} {lines.map(line => "{line}").join(", ")}:\n"
+  with_seed = if second.seed is some(seed) { ", with seed {seed}" } else { "" }
+  "\nFollow-up on {noun} {lines.map(line => "{line}").join(", ")}{with_seed}:\n"
     + describe(sites, second.simulation, second.diagnosis)
     + verdict_lines(sites, second.verdicts)
 }
