@@ -228,8 +228,11 @@ of is the statistics in src/evidence.stet.
 - Each round's record, down to the last, has just the conditions that deserved blame in it, and just
   those whose blame was withheld. The watched sites are just those of the suspects, their runners-up,
   those withheld conditions and the hunches. No runs are made if there are none.
-- The simulation is asked for N runs that start where the first batch ended, with the same seed and
-  limit on steps. Its failures add up to its own total, and it blames only watched sites.
+- The simulation is asked for N runs with the same limit on steps. They're the first of the follow-up's
+  own seed if it's given one, and otherwise start where the first batch ended, with the same seed.
+  That choice doesn't change the watched sites, and it never asks for the same run of the same seed as
+  the first batch did.
+- Its failures add up to its own total, and it blames only watched sites.
 - Each first suspect gets one verdict, in order. It's the first that fits the follow-up's reports and
   rounds, with the right counts. It's only confirmed, or called the same bug as K, if it deserved blame
   in K's round. Unless it's confirmed, it's called the same bug as K just when it goes with K.
@@ -244,9 +247,12 @@ of is the statistics in src/evidence.stet.
   tested on worked examples, as is that the command prints it all.
 - That the machine tells the sampler what really happened, that each run ends with one report, that
   the ranking is given the rates that the sampler used, and that sites are numbered in order of line.
-- That a follow-up's runs are those of a larger `--runs`, with every visit to a watched site and none to
-  any other, so that each failure goes to the first suspect that was really true in it. That the first
-  summary doesn't change, that `--watch` finds its line's site, and the follow-up's printed words.
+- That a follow-up's runs are those of a larger `--runs`, or of `--seed S --runs N`, with every visit to
+  a watched site and none to any other, so that each failure goes to the first suspect that was really
+  true in it. That the first summary doesn't change, that `--watch` finds its line's site, and the
+  follow-up's printed words.
+- That `--follow-up-seed` reaches the follow-up, that a different seed whose runs overlap the first
+  batch's is refused too, and that no seed is refused without an overlap.
 - That the countdowns are fair, keep to the budget and change no run, and that a seed gives the same
   answer on one core as on many.
 - That a clear cause is found in a loop of any length, on drawn reports and on example programs, and

@@ -77,6 +77,14 @@ pub fn would_repeat(
   runs: Size,
   seed: Int?,
 ) -> Bool {
+  claim every site: SiteId {
+    if seed is not none
+        and is_promising(site, first, hunches)
+        and later_setup(setup, runs, seed).overlaps(setup) {
+      result
+    }
+  }
+
   seed is not none
     and not watched_sites(first, hunches).is_empty()
     and later_setup(setup, runs, seed).shares_a_run(setup)
@@ -93,6 +101,7 @@ pub fn run(
   runs: Size,
   seed: Int?,
 ) -> FollowUp? {
+  proved require not would_repeat(setup, first, hunches, runs, seed)
   claim every site: SiteId {
     is_promising(site, first, hunches) == (result is some(second) and second.watched.has(site))
   }
@@ -108,6 +117,7 @@ pub fn run(
       and asked.max_steps == setup.max_steps
   }
 
+  claim before simulation.simulate_runs(_, _, asked) { not asked.overlaps(setup) }
   claim if result is some(second) { second.seed == seed }
 
   // Each first suspect gets one verdict, and none is upheld unless these runs blame it.

@@ -29,12 +29,22 @@ fn Setup.fingerprint(self, run: Int) -> u64 {
 }
 
 fn Setup.starts_within(self, other: Setup) -> Bool {
+  claim if @seed == other.seed and 0 <= @first_run - other.first_run < other.runs { result }
+
   start = @fingerprint(0)
   for run in 0..other.runs {
+    invariant not (@seed == other.seed and 0 <= @first_run - other.first_run < run)
+
     if other.fingerprint(run) == start { return true }
   }
 
   false
+}
+
+// Whether both ask for the same run of the same seed.
+pub spec fn Setup.overlaps(self, other: Setup) -> Bool {
+  @seed == other.seed
+    and max(@first_run, other.first_run) < min(@first_run + @runs, other.first_run + other.runs)
 }
 
 // Whether some run is in both. Comparing seeds isn't enough, since a seed only says where its runs
@@ -42,6 +52,7 @@ fn Setup.starts_within(self, other: Setup) -> Bool {
 // other.
 pub fn Setup.shares_a_run(self, other: Setup) -> Bool {
   require @runs > 0, other.runs > 0
+  claim if @overlaps(other) { result }
 
   @starts_within(other) or other.starts_within(self)
 }
