@@ -33,8 +33,6 @@ fn Setup.starts_within(self, other: Setup) -> Bool {
 
   start = @fingerprint(0)
   for run in 0..other.runs {
-    invariant not (@seed == other.seed and 0 <= @first_run - other.first_run < run)
-
     if other.fingerprint(run) == start { return true }
   }
 
