@@ -184,28 +184,30 @@ so does the stack. A call takes a word of it for each of the function's variable
 different number in its text. Reaching the end of a function counts as a `return` instruction.
 
 ## What's proved
-These hold for any reports, whenever the command gets as far as printing. The scoring that they speak
-of is the statistics in src/evidence.stet.
+These hold for any reports, whenever the command gets as far as printing. A *report* has one run's
+samples and how it ended. A *round* is one search for a suspect, among the runs in which no earlier
+suspect was seen true. The *scoring*, in src/evidence.stet, decides what deserves blame in a round.
+It isn't proved that the scoring names a real cause, or clears an innocent condition.
 
 **Samples**
-- A visit is sampled just when its site's countdown has run out, and is counted once, as the site and
-  outcome that the sampler was told. A run's report has just the samples taken since the last report.
+- A visit is sampled just when its site's countdown has run out. It's counted once, with the site and
+  outcome that the machine gave. A report has just the samples taken since the last report.
 - A site that's given a rate of one in 1 has every visit sampled, in every run.
-- Both ways of reading a report give back just the samples that were packed into it.
+- Reading a report gives back just the samples that were packed into it.
 
 **Blame**
-- In each round, every condition is scored on a true count of the runs in which no earlier suspect was
-  seen true. A run that didn't sample its site is in none of its counts. The scoring is also told the
-  site's rate, and the true numbers of failing and passing runs that missed it.
+- Every condition is scored on a true count of the round's runs. A run that didn't sample its site is
+  in none of its counts. The scoring is also told the site's rate, and the true numbers of failing and
+  passing runs that missed it.
 - That rate and those numbers can only withhold blame. They never give it, or change a rise, and they
   withhold none at a site that's sampled at every visit, or that no run of the round sampled twice.
 - At each site that's being sampled, both directions of a branch, or all six signs of a kept value, are
   candidates, and nothing else is. The first batch's rates leave no site out. Each suspect has the best
   score of its round, and a tie goes to the earlier site and then the narrower condition. The search
   ends only when the scoring blames no candidate.
-- Among the reports of its round, those that saw a suspect true fail more often than all that sampled
-  its site. So a condition gets no blame if every run that sampled its site saw it true, or if no
-  passing run sampled that site.
+- In a suspect's round, the runs that saw it true fail more often than all that sampled its site. So a
+  condition gets no blame if every run that sampled its site saw it true, or if no passing run sampled
+  that site. Over the whole batch, a later suspect's runs may fail no more often than any others.
 
 **Failures**
 - Each failing run goes to the first suspect that its own report saw true, and is unexplained just
@@ -218,29 +220,29 @@ of is the statistics in src/evidence.stet.
 **Which bug a condition goes with**
 - A condition goes with a suspect just when it deserved blame in that round, and has over half of its
   gains there, by an exact count of all the batch's reports. So it goes with one suspect at most.
-- Whatever goes with a suspect has that suspect's failures commoner in the runs that saw it true than
-  in all that sampled its site.
+- If a condition goes with a suspect, that suspect's failures are commoner in the runs that saw the
+  condition true than in all that sampled the condition's site.
 - A suspect's runners-up all go with it, and have their rises in its round, best first. There are up
-  to three, each from a different site and none from the suspect's. One is only left out for another at
-  its own site, or for three, that are at least as good.
+  to three, each from a different site and none from the suspect's. Any other that goes with it is
+  at the suspect's site, or is no better than the one listed for its site, or than all three.
 
 **Follow-up**
-- Each round's record, down to the last, has just the conditions that deserved blame in it, and just
-  those whose blame was withheld. The watched sites are just those of the suspects, their runners-up,
-  those withheld conditions and the hunches. No runs are made if there are none.
+- The watched sites are just those of the first suspects, their runners-up, the conditions whose blame
+  was withheld in any round, and `--watch`. No runs are made if there are none.
 - The simulation is asked for N runs with the same limit on steps. They're the first of the follow-up's
   own seed if it's given one, and otherwise start where the first batch ended, with the same seed.
   That choice doesn't change the watched sites, and it never asks for the same run of the same seed as
   the first batch did.
 - Its failures add up to its own total, and it blames only watched sites.
-- Each first suspect gets one verdict, in order. It's the first that fits the follow-up's reports and
-  rounds, with the right counts. It's only confirmed, or called the same bug as K, if it deserved blame
-  in K's round. Unless it's confirmed, it's called the same bug as K just when it goes with K.
+- Each first suspect gets one verdict, in order: the first in the table above that fits the follow-up,
+  with the right counts. It's only confirmed as follow-up suspect K, or called the same bug as K, if it
+  deserved blame in K's round.
 
 ## What's only tested
 - The scoring. It's proved that a suspect's runs failed more often in the reports, but luck or skewed
   sampling can do that for an innocent condition. That the scoring clears those, that it blames real
   causes, and that its estimate is right are only tested. Its limits are tested on worked examples.
+  It doesn't clear an innocent condition that only stands out once earlier suspects' runs are set aside.
 - The rest of the summary: that each list of crash lines stands under the right heading, and the
   numbers in those headings, are read back from drawn summaries. So are the "Mostly predicts" lines and
   the printed runners-up, with the order of their ties. The percentages and the conditions' words are
@@ -259,6 +261,7 @@ of is the statistics in src/evidence.stet.
   that three are found in turn, as branches or signs, with one visit in 10 sampled. With one in 4 or
   50, it's found if it cuts its loop short at once, if a commoner bug stops runs before the loop, or both.
   With one in 4 or 30, a flag that causes failures is found though it changes its loop's length.
+  A cause that makes most, but not all, of its runs hang in its loop can be missed (see REVIEWS.md).
 - That luck blames an innocent condition in about 1 round in 100 at most, even if failing runs go
   round its loop more or less often. That's counted for conditions that are true at random, for a
   whole run, in bursts, periodically and once in a run. It's counted for branches and for signs, with
