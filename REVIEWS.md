@@ -93,3 +93,73 @@ These follow the written rules, but could mislead or hurt a user.
    --max-steps 10000000` took 2,500 samples a run. README.md says so.
 6. **`--follow-up-seed 1` is refused at the default `--seed`,** though the ticket allows any seed. That's
    the open question in NOTES.md.
+
+## 2027-01-07, a second review, at cbac011
+One bug was found. The code hasn't changed since the review above, so its two bugs still stand.
+
+Tried, with nothing wrong:
+- 2,500 random programs at `--one-in 1`, with a follow-up, against a separate count of their runs. The
+  numbers of runs and the crash lines matched for all 972 suspects, as did the 4 `not confirmed` counts.
+- 10,000 small batches with no cause, where nearly all runs pass or nearly all fail. One blamed anything.
+- About 1,300 loops, helpers and recursions with an innocent condition beside a bug that has no sign.
+  None that's the same at every visit of a run was blamed.
+- A program read from a pipe or a link, cut short at each line, given twice, or with CR LF or a byte
+  order mark. Odd file names, the command's own output as its input, and a full disk.
+
+Of 1,200 programs with a real cause, 30 didn't name it. All 30 also had a bug with no sign, which in 29
+changed the loop's length, and all but one were sampled sparsely. Varying that length led to this bug.
+
+### Bug 3: the cause of a crash isn't named if it only does harm in long runs
+
+    fn main()
+      kind = input 3
+      n = input 10
+      n = n / 7
+      n = n * 98
+      n = n + 2              # 3 files in 10 have 100 records, and the rest 2
+    top:
+      x = kind + i
+      if x != 0 goto plain   # false once, at the header of 1 file in 3
+      wide = 1
+    plain:
+      i = i + 1
+      if i < n goto top
+      used = wide * n
+      check used < 50        # a long file with that header overflows
+
+Run it with `--one-in 1`.
+
+**Right answer:** `x != 0 is false (line 9, in main)` explains all 2,051 failures. It raises the chance
+of failure from 10.3% (2,051 of 20,000) to 31.1% (2,051 of 6,604). The failing runs' longer loops can't
+account for that: every long run with the header fails, and all 4,152 long runs without it pass. Rule 8
+of NOTES.md says that a clear cause is found however long its loop, with limits only where sampling is
+sparse. README.md says that a condition that's true at just one visit "still counts in full".
+
+**What it did:** it named no suspect, and printed `2,051 unexplained = 2,051 failures`. It names none
+with seeds 2 to 5, or with `--runs 5000000` (499,434 unexplained). At the default budget, it gives all
+2,051 to `i < n is true`, though that's true in every run. `--follow-up 20000 --watch 9` then clears that
+suspect, and names no other.
+
+The right answer is printed if line 13 is `if i < 100 goto top`, though just the same runs fail.
+
+This looks like bug 1, so try a fix for either on both. But nothing hangs here, the cause doesn't change
+its loop's length, and the program has just one bug, so README.md's lines on hangs and on causes that
+lengthen their loops don't cover it.
+
+### For the owner to decide
+These follow the written rules, and are numbered on from the list above.
+
+7. **Two bugs that are told apart by one call's sign become one suspect.** With `r = lookup()`, where -1
+   and 0 each come back 1 time in 50, `x = 100 / r` and `check r >= 0` are separate bugs. The one suspect
+   is `lookup() returns <= 0`, with 398 and 397 failures, and a follow-up confirms it. Only its crash
+   lines show that there are two. README.md only warns of this for a suspect that's true in most runs.
+8. **A failure that comes of something never happening has no suspect.** If a branch that's taken 1 time
+   in 10 sets `ready` in a loop of 30 rounds, and `check ready == 1` follows, a million runs at
+   `--one-in 1` leave all 42,488 failures unexplained. "Never true in this run" isn't a condition, and
+   README.md's limits don't say so.
+9. **One branch over the budget halves the samples.** With 50 branches that are each visited once, all
+   993 failures of a clear cause are explained. With 51, a run takes 25 samples of its budget of 50, and
+   514 are unexplained.
+10. **Many bugs in a large program are slow at `--one-in 1`.** With 100,000 runs on four cores, 50 bugs
+    among 5,000 branches take 34 seconds, against 9 if no run fails. With 1,000 branches that are all
+    bugs, it's 84 seconds against 2, and with 3,000 it hadn't finished after 200. Few programs have so many.
