@@ -389,3 +389,98 @@ test "a flag that does cause failures is found, however it changes the runs' len
   suspects = diagnose_loop(1, reports, period).suspects
   expect suspects.map(suspect => suspect.condition.text) == ["a is true"]
 }
+
+// How many of a long file's records are read by a run that fails.
+type Reading = all | a_third | a_tenth_more
+
+type Records = Int where 30 <= it <= 300
+
+// Three files in 10 are long, and have about `records`. The others have 2 to 4.
+data Files {
+  records: Records,
+  varies: Bool,
+  reading: Reading,
+  always_fails: Bool,
+  background: Background,
+}
+
+test "a cause that only harms long runs is found, as a branch or a sign, if sampling is dense" (
+  files: Files,
+  cause: u8,
+  is_sampled: Bool,
+  is_huge: Bool,
+  seed: u32,
+) {
+  set_time_limit(120s)
+  (kind, bad) = causes[cause % causes.size]
+  harmful = [0, 1, 2].first_where(outcome => (bad >> outcome) & 1 == 1) else panic("it has one")
+  harmless = [0, 1, 2].first_where(outcome => (bad >> outcome) & 1 == 0) else panic("it has one")
+  period: Period = if is_sampled { 2 } else { 1 }
+  records = files.records * if is_huge and not is_sampled { 100_000 } else { 1 }
+
+  var rng = random.new(seed), caught = 0
+  reports = List.filled_by(10_000, _ => {
+    (is_long, has_header) = (rng.chance(0.3), rng.chance(0.3))
+    var visits = if is_long { records } else { rng.between(2, 4) }
+    if is_long and files.varies { visits = rng.between(visits, 3 * visits) }
+
+    var failed = is_long and has_header and (files.always_fails or rng.chance(0.7))
+    if failed and files.reading == :a_third { visits /= 3 }
+    if failed and files.reading == :a_tenth_more { visits += visits / 10 }
+    if not failed and files.background != :quiet and rng.chance(0.01) {
+      failed = true
+      if files.background == :hangs_some { visits = 10 * records }
+    }
+
+    var counts: [Size; 3] = [0; 3]
+    (counts[harmful], counts[harmless]) = (Int(has_header), visits - Int(has_header))
+    if is_sampled {
+      for edit count in counts { count = in_bursts(1, 0.5, count, edit rng) }
+    }
+
+    caught += Int(failed and counts[harmful] > 0)
+    report_of(failed, [counts])
+  })
+
+  suspects = diagnose(sites_of([kind]), [period], reports).suspects
+  expect suspects.first().map(suspect => (suspect.condition.outcomes, suspect.failures.size))
+    == (u8(1 << harmful), caught)
+}
+
+test "nothing is blamed because failing runs are a little longer than the longest passing ones" {
+  set_time_limit(120s)
+  period: Period = each(1, 2, 10)
+  var rng = random.new(9), alarms = 0
+  for _ in 0..200 {
+    // Sampling makes some of the long passing runs look just as long as the failing ones. Bursts
+    // gain the most by that, so they're drawn more often.
+    habit = one_of(Habit.all[..] + [Habit.bursts, :bursts], edit rng)
+    kind = one_of(SiteKind.all, edit rng)
+    records = one_of([20, 60], edit rng)
+    extra = one_of([0, 10, 20, 50], edit rng)
+    spread = one_of([0, 40], edit rng)
+    short = one_of([0.0, 0.5], edit rng)
+    reports = List.filled_by(10_000, _ => {
+      failed = rng.chance(0.3)
+      var visits = records + rng.between(0, spread) + if failed { extra } else { 0 }
+      if not failed and rng.chance(short) { visits = 10 }
+      report_of(failed, [habit.sample(kind, visits, period, edit rng)])
+    })
+
+    alarms += Int(not diagnose(sites_of([kind]), [period], reports).suspects.is_empty())
+  }
+
+  expect alarms <= 2
+}
+
+// With sampling, this is one of README.md's limits, since it depends on how far the loop has got.
+test "what's true at a header and in a late round isn't blamed if runs that get there can pass" {
+  shorter = each(55, 70, 85)
+  var rng = random.new(10)
+  reports = List.filled_by(50_000, _ => {
+    visits = if rng.chance(0.7) { 2 } else { one_of([shorter, shorter, 100], edit rng) }
+    looped(visits == 100 and rng.chance(0.5), visits, [Int(rng.chance(0.3)) + Int(visits >= 90)])
+  })
+
+  expect diagnose_loop(1, reports).suspects.is_empty()
+}
