@@ -22,7 +22,9 @@
 6. Sampling is fair: each visit to a site has the same chance, whatever the rhythm of the program.
 7. The same program, options and seeds give the same answer.
 8. A clear cause is found, however long the loop that it's in, even if it cuts that loop short, or a
-   commoner bug stops runs before it. README.md gives the limits where sampling is sparse.
+   commoner bug stops runs before it. One that only harms long runs is found if passing runs that went
+   round about as often show that length can't account for it. README.md gives the limits where
+   sampling is sparse.
 9. About 1 round in 100, at most, blames any innocent condition by luck. That includes one that's
    the same at every visit of a run.
 10. The first summary is exactly the same with or without a follow-up, and no run is in both batches.
@@ -42,7 +44,12 @@
 - A condition passes the test of luck if it's seen true in more of the failing runs than of the
   passing ones, and extra samples in the failing runs can't explain that. Either it's true in a larger
   share of their samples too, or its lead in runs is more than their extra samples could give it,
-  among all runs or among those with fewer samples than some power of two.
+  among all runs, among those with fewer samples than some power of two, or among peers.
+- Peers are the runs from some number of samples up to twice that of the shortest passing run among
+  them. The numbers that are tried are an eighth apart, and more tries need a greater lead. The lead
+  also has to be more than the passing runs of the failing runs' own lengths have.
+- At a site that isn't sampled at every visit, a lead among peers has to be greater still, by as much
+  as their samples could misjudge their lengths. If it isn't, blame is withheld.
 - In a sampled loop, its lead in runs also has to be beyond luck in one of two further counts. One
   adds the runs that may have reached the site and missed it: up to N - 1 failing runs for each that
   has a lone sample at one visit in N, and the fewest passing runs that their samples imply. The other

@@ -42,9 +42,10 @@ and 150 MB. Every report is kept, so memory limits `--runs` long before its stat
 2. **Score.** A condition's rise is the chance of failure in runs where it was seen true, less that in
    runs where its site was sampled at all. The ranking uses the low end of that estimate, and drops
    rises that could be luck, or could come from failing runs going round a loop more often. A
-   condition that's true at just one visit of a long loop still counts in full. Runs that spend
-   little time in a loop often miss its sites, so a rise is also dropped if those runs could account
-   for it.
+   condition that's true at just one visit of a long loop still counts in full. So does one that only
+   harms long runs, if passing runs that went round about as often show that length can't account for
+   it. Runs that spend little time in a loop often miss its sites, so a rise is also dropped if those
+   runs could account for it.
 3. **Set aside.** The best condition becomes a suspect, the runs in which it was seen true are set
    aside, and the rest are scored again, until no condition deserves blame.
 
@@ -55,7 +56,7 @@ failures never sample their suspect and stay unexplained, and one bug can get se
 Loops have these limits:
 - A crash inside a loop may be put down to "the loop goes on", since the failing runs never see it end.
 - A condition that depends on how far its loop has got, such as a test of the counter or a hit in a
-  cache that's filling, may be blamed when failing runs go round far more or less often. For runs
+  cache that's filling, may be blamed when failing runs go round more or less often. For runs
   that leave early, it has to be true at over about a tenth of a run's visits, as a long header is.
   One that's true just once, such as a title or the loop's ending, is only blamed that way within the
   limits below.
@@ -73,6 +74,9 @@ Loops have these limits:
   far longer ones. An innocent condition may then be blamed, or a cause that fails only some of its
   runs go unnamed. So may a cause whose runs are nearly the only ones long enough to be sampled. At
   `--one-in 1` there's no skew.
+- A few samples say little about how long a run was. So a cause that only harms long runs may go
+  unnamed if those take only a few samples of its site. Its blame is then withheld, or it gives no
+  lead, and a follow-up that watches the site can name it.
 - If failing runs go round a loop 100 times as often, it takes about 100 passing runs to match one
   of them. So a rare cause that makes its own loop far longer may need more `--runs`.
 
@@ -261,13 +265,15 @@ It isn't proved that the scoring names a real cause, or clears an innocent condi
   that three are found in turn, as branches or signs, with one visit in 10 sampled. With one in 4 or
   50, it's found if it cuts its loop short at once, if a commoner bug stops runs before the loop, or both.
   With one in 4 or 30, a flag that causes failures is found though it changes its loop's length.
+  With one in 1 or 2, a branch or a sign that only harms long runs is found, even if their lengths vary.
   A cause that makes most, but not all, of its runs hang in its loop can be missed (see REVIEWS.md).
 - That luck blames an innocent condition in about 1 round in 100 at most, even if failing runs go
   round its loop more or less often. That's counted for conditions that are true at random, for a
   whole run, in bursts, periodically and once in a run. It's counted for branches and for signs, with
   full and sparse sampling, and in the round after a real suspect. It's also counted for a title in
   drawn loops that failing runs leave early, where other runs may skip the loop or crash before it,
-  and for a flag that changes the length of the failing runs or the passing ones.
+  for a flag that changes the length of the failing runs or the passing ones, and where failing runs
+  are just a little longer than the longest passing ones.
 - The assembler and the machine, and that the built program finds the bugs planted in the shop and in
   a program with 50 of them.
 

@@ -66,6 +66,7 @@ pub fn Evidence.blame(self, candidates: Size, sampling: Sampling) -> Int? {
 
   rise = try @rise(candidates)
   if sampling.period == 1 or @groups.all(group => group.samples == 1) { return rise }
+  if not @is_beyond_luck(candidates, sampling.period) { return none }
   if @may_be_early_exit(candidates, sampling) { return none }
   if @may_be_uneven_sampling(candidates, sampling) { return none }
   rise
@@ -82,7 +83,7 @@ pub fn Evidence.rise(self, candidates: Size) -> Int? {
   claim if @held == @seen or @seen.passed == 0 or @held.failed == 0 { result is none }
 
   if i128(@held.failed) * @seen.passed <= i128(@held.passed) * @seen.failed { return none }
-  if @surprise() < surprise_needed(candidates) { return none }
+  if not @is_beyond_luck(candidates, 1) { return none }
 
   // The rise is the gap between the runs in which it held and the others that saw it, scaled by the
   // others' part of the whole. Those two groups are independent, so each can have its own margin.
@@ -110,17 +111,20 @@ fn Split.chance_of_failure(self, deviations: F64) -> F64 {
 
 fn surprise_needed(candidates: Size) -> F64 { (F64(candidates) / false_alarm_chance).ln() }
 
-// Returns how hard it is to put the condition's showing in failing runs down to luck.
+// Whether the condition's showing in failing runs is too great to put down to luck.
 //
 // It has to have held in more of them, and not just because they went round a loop more often and
-// got more chances. Either of two things rules that out: a larger share of their samples, or a lead
-// in runs that's too great for the extra chances. A share alone isn't enough, since a shorter loop
-// gives a larger one to what's true once in a run.
-fn Evidence.surprise(self) -> F64 {
-  // Of a condition and its opposite, only one can have the larger share. So the count of runs has
-  // half as many candidates to guard against.
-  in_more_runs = excess(@held, 1, @seen) + F64(2).ln()
-  min(in_more_runs, max(excess(@share, whole_share, @seen), excess_over_chances(@groups)))
+// got more chances. Any of three things rules that out: a larger share of their samples, a lead in
+// runs that's too great for the extra chances, or a lead over passing runs that are about as long.
+// A share alone isn't enough, since a shorter loop gives a larger one to what's true once in a run.
+//
+// The period only weakens the last of those, as samples are then a rough measure of a run's length.
+fn Evidence.is_beyond_luck(self, candidates: Size, period: Period) -> Bool {
+  if may_be_luck(excess(@held, 1, @seen), candidates) { return false }
+  needed = surprise_needed(candidates)
+  excess(@share, whole_share, @seen) >= needed
+    or excess_over_chances(@groups) >= needed
+    or excess_over_peers(@groups, period) >= needed
 }
 
 // Compares the runs in which it held, allowing for the failing runs' extra chances. A run counts in
@@ -166,6 +170,91 @@ fn extra_chances(groups: [Group], seen: Split) -> F64 {
   most
 }
 
+// Compares failing runs with their peers, the passing runs that went round about as often.
+//
+// If a cause only harms long runs, it's as common as ever in the short ones, and the allowance for
+// being longer than those would hide it. So this leaves out the runs below each band in turn, and
+// those over twice as long as the shortest passing run that remains. It pays for each try.
+fn excess_over_peers(groups: [Group], period: Period) -> F64 {
+  var best = 0.0, tries = 0, start = 0
+  for band in bands_of(groups) {
+    rest = groups[start..]
+    start += band.size
+    peer = rest.first_where(group => group.seen.passed > 0) else break
+    size = rest.partition_point(group => group.samples <= 2 * peer.samples)
+    (seen, held) = totals(rest[..size])
+    if seen.failed == 0 { continue }
+    allowance = max(extra_chances(rest[..size], seen), growth(rest[..size]))
+      * leeway(rest, size, :failing, period) * leeway(rest, size, :passing, period)
+    best = max(best, excess(held, 1, seen, allowance))
+    tries += 1
+  }
+
+  best - F64(max(tries, 1)).ln()
+}
+
+// Splits the groups into bands, whose runs have at most an eighth more samples than their shortest.
+fn bands_of(groups: [Group]) -> List<[Group]> {
+  var bands = List<[Group]>(), rest = groups
+  while rest.first() is some(first) {
+    size = rest.partition_point(group => 8 * group.samples <= 9 * first.samples)
+    bands.push(rest[..size])
+    rest = rest[size..]
+  }
+
+  bands
+}
+
+// Returns the sums of the groups' `seen` and `held`.
+fn totals(groups: [Group]) -> (Split, Split) {
+  var seen = Split {}, held = Split {}
+  for group in groups {
+    seen.add(group.seen)
+    held.add(group.held)
+  }
+
+  (seen, held)
+}
+
+// Returns how many times as often it would hold in the failing runs as in the passing ones, if each
+// failing run were like the passing runs in its own band, or else in the next band that has any, or
+// else in the last.
+//
+// A test of the loop's counter grows faster with length than `extra_chances` allows, but it does so
+// in the passing runs too.
+fn growth(groups: [Group]) -> F64 {
+  var expected = 0.0, unmatched = 0, chance = 0.0
+  for band in bands_of(groups) {
+    (seen, held) = totals(band)
+    unmatched += seen.failed
+    if seen.passed == 0 { continue }
+
+    // `chance_of_failure` gives the first count's part of the two.
+    peers = Split { failed: held.passed, passed: seen.passed - held.passed }
+    chance = peers.chance_of_failure(-caution)
+    expected += F64(unmatched) * chance
+    unmatched = 0
+  }
+
+  (seen, held) = totals(groups)
+  if held.passed == 0 { return 1.0 }
+  (expected + F64(unmatched) * chance) / F64(seen.failed) * F64(seen.passed) / F64(held.passed)
+}
+
+// Returns the factor by which samples could misjudge the length of this side's runs in the first
+// `size` groups. It's 1 if every visit is sampled.
+//
+// Runs that are picked for their number of samples include shorter ones that happened to take many,
+// and longer ones that took few. The runs at the two edges show how much that matters, since those
+// with k samples skipped period - 1 visits for each sample of those with k + 1 (Robbins, 1956).
+fn leeway(groups: [Group], size: Size, side: Side, period: Period) -> F64 {
+  samples = groups.first_items(size + 1).map(group => F64(group.samples * group.seen.on(side)))
+  is_cut = groups.get(size)?.samples == groups[size - 1].samples + 1
+  (inside, above) = (samples[..size].sum(), if is_cut { samples[size] } else { 0.0 })
+  skipped = F64(period - 1) / F64(period)
+  (inside + skipped * above) / (inside - skipped * samples[0])
+}
+
 // Whether the condition's lead could come just from failing runs leaving its loop early.
 //
 // What's true once in a run is as likely to be caught in a short run as in a long one. But the
@@ -178,7 +267,8 @@ fn Evidence.may_be_early_exit(self, candidates: Size, sampling: Sampling) -> Boo
   may_be_luck(lead, candidates)
 }
 
-// As in `surprise`, a lead in runs has half as many candidates to guard against.
+// Of a condition and its opposite, only one can have the larger share. So a lead in runs, which has
+// to come with one, has half as many candidates to guard against.
 fn may_be_luck(lead: F64, candidates: Size) -> Bool {
   lead + F64(2).ln() < surprise_needed(candidates)
 }

@@ -14,7 +14,8 @@ test "the statistics match figures worked out separately" {
   expect Split { failed: 81, passed: 182 }.chance_of_failure(1.96).is_near(0.3662, 0.0001)
 
   // Two groups of ten that are wholly apart have a likelihood ratio of 2^20.
-  expect sampled_once((10, 0), (0, 10)).surprise().is_near(20.0 * F64(2).ln(), 1e-9)
+  apart = sampled_once((10, 0), (0, 10))
+  expect excess(apart.share, whole_share, apart.seen).is_near(20.0 * F64(2).ln(), 1e-9)
 }
 
 test "with plenty of runs, the rise is the chance when true less the chance when seen" {
@@ -199,4 +200,57 @@ test "a lead without the lone samples keeps the blame, unless the failing runs w
 
   shorter = seen_true(1, [lone, group(2, (100, 0), (60, 0)), group(4, (0, 1000), (0, 200))])
   expect shorter.rise(100) is not none and shorter.blame(100, sampling) is none
+}
+
+test "a band has the runs with up to an eighth more samples than its shortest" {
+  groups = [1, 2, 8, 9, 10, 100, 112, 113].map(samples => group(samples, (1, 0), (0, 0)))
+  expect bands_of(groups).map(band => band.map(each => each.samples))
+    == [[1], [2], [8, 9], [10], [100, 112], [113]]
+}
+
+// A third of the short runs have a header, and so do the failing ones, but no long run that passes.
+fn with_header(failing: Size, passing: Size) -> Evidence {
+  groups: List<Group> = [
+    group(2, (0, 15_000), (0, 5000)),
+    group(failing, (2000, 0), (2000, 0)),
+    group(passing, (0, 4000), (0, 0)),
+  ]
+
+  seen_true(1, groups.sorted_by(each => each.samples))
+}
+
+test "passing runs clear the length if they're at least half as long as the failing ones" {
+  expect with_header(200, 100).rise(100) is not none
+  expect with_header(201, 100).rise(100) is none
+  expect with_header(100, 1000).rise(100) is not none
+}
+
+test "each try at runs of about the same length is paid for" {
+  short = group(10, (10, 10), (10, 0))
+  long = group(100, (5, 5), (0, 0))
+  expect excess_over_peers([short], 1).is_near(20.0 * F64(2).ln(), 1e-9)
+  expect excess_over_peers([short, long], 1).is_near(19.0 * F64(2).ln(), 1e-9)
+}
+
+test "the leeway matches runs whose length is known" {
+  // At one visit in 2, of 1,600 runs of four visits, 400 have one sample, 600 have two, 400 have
+  // three and 100 have four.
+  groups = [(1, 400), (2, 600), (3, 400), (4, 100)].map(
+    ((samples, runs)) => group(samples, (runs, 0), (0, 0))
+  )
+
+  // Those with four samples seem to have made eight visits, and those with three or more, 6.4.
+  expect leeway(groups[3..], 1, :failing, 2) == 8.0 / 4.0
+  expect leeway(groups[2..], 2, :failing, 2) == 6.4 / 4.0
+
+  // Those with one or two seem to have made 3.2, and what the two edges add isn't set off.
+  expect leeway(groups, 2, :failing, 2) == (1600.0 + 600.0) / (1600.0 - 200.0)
+  expect leeway(groups, 2, :failing, 1) == 1.0
+}
+
+test "a lead over passing runs with as many samples is withheld if sampling could have made it" {
+  // All of the long runs have the same few samples, which says little about their true lengths.
+  evidence = seen_true(1, [group(1, (0, 15_000), (0, 4500)), group(8, (2000, 4000), (1000, 800))])
+  expect evidence.blame(100, one_in(1, 0, 0)) is not none
+  expect evidence.blame(100, one_in(10, 0, 0)) is none
 }
