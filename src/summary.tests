@@ -1,3 +1,4 @@
+import random
 import ./evidence { Sampling }
 import ./machine { Fault }
 import ./model { plain_evidence, plain_going_with, plain_missed }
@@ -136,6 +137,35 @@ test "each suspect is tied to just the conditions that a plain count of the runs
   })
 
   expect printed == plain_ties(runs, suspects, periods)
+}
+
+const warning = "   Stands out only once earlier suspects' runs are set aside."
+
+// How many runs of each kind fail and pass is drawn from the seed.
+test "a suspect has the warning just when a plain count of all the runs doesn't blame it" (
+  samples: [[List<Outcome>; 3]; 6],
+  periods: [Period; 3],
+  seed: u32,
+) {
+  var rng = random.new(seed)
+  var runs = List.filled(500, model.Run { failed: false, samples: [[0], [0], [2]] })
+  for kind in samples {
+    for failed in [true, false] {
+      runs.grow_by((1 << rng.below(10)) - 1, model.Run { failed, samples: kind })
+    }
+  }
+
+  reports = runs.map(run => run.report())
+  diagnosis = ranking.diagnose(three_sites, periods.map(period => some(period)), reports)
+  paragraphs = describe(three_sites, Simulation { reports }, diagnosis).split_text("\n\n").list()
+  for round, suspect in diagnosis.suspects {
+    Condition { site, outcomes, .. } = suspect.condition
+    sampling = Sampling { period: periods[site], missed: plain_missed(runs, site) }
+    is_late = plain_evidence(runs, site, outcomes).blame(10, sampling) is none
+    paragraph = paragraphs[round + 1]
+    expect paragraph.count(warning) == Int(is_late)
+    expect paragraph.contains("\n{warning}\n   Raises the chance") == is_late
+  }
 }
 
 test "a suspect lists its three best runners-up, each with its own rise" {
