@@ -39,6 +39,9 @@
     answer. It never changes the suspects, their order, their rises or their failures.
 15. With `--follow-up-seed S`, the follow-up's N runs are those of `--seed S --runs N`, with the same
     `--max-steps`, whatever the first batch was. The option never changes which sites are watched.
+16. In either batch, a suspect has the "Stands out only once" warning just when it didn't deserve blame
+    in that batch's first round. A verdict has it just when it confirms a follow-up suspect that does.
+    The warning changes nothing else.
 
 ## Other rules
 - A condition passes the test of luck if it's seen true in more of the failing runs than of the
@@ -65,7 +68,8 @@
   sampled twice.
 - To be blamed, its rise also has to be a whole percentage point, or a tenth of the chance that it
   starts from.
-- A condition whose blame is withheld isn't printed. A follow-up watches its site.
+- A condition whose blame is withheld isn't printed. A follow-up watches its site. If it's withheld
+  in the first round and a suspect in a later one, it has the warning.
 - A rise is printed rounded to the nearest, so 0.16 points is "0.2 points or more".
 - Ranking uses the low end of the estimated rise, so 5 failures in 5 runs don't outrank 990 in 1,000.
 - The passing runs in which a suspect was seen true are set aside with its failures. Otherwise its

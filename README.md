@@ -53,6 +53,16 @@ The ranking never looks at where a run crashed, so the crash lines are a second 
 predicts a bug, and needn't be its cause. With very sparse sampling, as with `--one-in 100`, most
 failures never sample their suspect and stay unexplained, and one bug can get several suspects.
 
+A suspect that didn't deserve blame in its batch's first round keeps its place, its rise and its
+failures, but has a warning:
+
+    2. verbose == 0 is true (line 4, in main)
+       Stands out only once earlier suspects' runs are set aside.
+       Raises the chance of failure by 2.2 points or more:
+
+It may be a hidden bug, or just the runs in which an earlier suspect couldn't be seen, as when that
+one is only tested in verbose runs. The reports can't tell which, and nor can a follow-up.
+
 Loops have these limits:
 - A crash inside a loop may be put down to "the loop goes on", since the failing runs never see it end.
 - A condition that depends on how far its loop has got, such as a test of the counter or a hit in a
@@ -130,7 +140,7 @@ It's the first of these that fits:
 
 | Verdict | Means |
 |-|-|
-| `confirmed as follow-up suspect K` | That's the very same condition |
+| `confirmed as follow-up suspect K` | That's the very same condition. If K has the warning, this ends `, but only once earlier suspects' runs are set aside` |
 | `same bug as follow-up suspect K` | It goes with K in the follow-up |
 | `not confirmed, true in 481 failing and 4,254 passing runs` | Neither. The counts are over all the follow-up's runs. It may still be guilty, since the runs may be too few, or several bugs may share it |
 
@@ -212,6 +222,8 @@ It isn't proved that the scoring names a real cause, or clears an innocent condi
 - In a suspect's round, the runs that saw it true fail more often than all that sampled its site. So a
   condition gets no blame if every run that sampled its site saw it true, or if no passing run sampled
   that site. Over the whole batch, a later suspect's runs may fail no more often than any others.
+- A suspect is marked for the warning just when it didn't deserve blame in its batch's first round, so
+  the first suspect never is. Printing the warning is only tested.
 
 **Failures**
 - Each failing run goes to the first suspect that its own report saw true, and is unexplained just
@@ -240,17 +252,19 @@ It isn't proved that the scoring names a real cause, or clears an innocent condi
 - Its failures add up to its own total, and it blames only watched sites.
 - Each first suspect gets one verdict, in order: the first in the table above that fits the follow-up,
   with the right counts. It's only confirmed as follow-up suspect K, or called the same bug as K, if it
-  deserved blame in K's round.
+  deserved blame in K's round. A confirmation is marked for the warning just when it didn't deserve
+  blame in the follow-up's first round.
 
 ## What's only tested
 - The scoring. It's proved that a suspect's runs failed more often in the reports, but luck or skewed
   sampling can do that for an innocent condition. That the scoring clears those, that it blames real
   causes, and that its estimate is right are only tested. Its limits are tested on worked examples.
-  It doesn't clear an innocent condition that only stands out once earlier suspects' runs are set aside.
+  It doesn't clear an innocent condition that only stands out once earlier suspects' runs are set aside,
+  which just gets the warning.
 - The rest of the summary: that each list of crash lines stands under the right heading, and the
-  numbers in those headings, are read back from drawn summaries. So are the "Mostly predicts" lines and
-  the printed runners-up, with the order of their ties. The percentages and the conditions' words are
-  tested on worked examples, as is that the command prints it all.
+  numbers in those headings, are read back from drawn summaries. So are the "Mostly predicts" lines,
+  the warnings and the printed runners-up, with the order of their ties. The percentages and the
+  conditions' words are tested on worked examples, as is that the command prints it all.
 - That the machine tells the sampler what really happened, that each run ends with one report, that
   the ranking is given the rates that the sampler used, and that sites are numbered in order of line.
 - That a follow-up's runs are those of a larger `--runs`, or of `--seed S --runs N`, with every visit to

@@ -128,7 +128,7 @@ pub fn run(
   claim if result is some(second) {
     periods = periods_for(second.watched, program.sites.size)
     every each in second.verdicts {
-      if each.1 is :confirmed(round) | :same_bug(round) {
+      if each.1 is :confirmed(round, _) | :same_bug(round) {
         round < second.diagnosis.suspects.size
           and deserves_blame(
             each.0,
@@ -136,6 +136,17 @@ pub fn run(
             periods,
             left_by(blamed(second.diagnosis.suspects)[..round], second.simulation.reports),
           )
+      }
+    }
+  }
+
+  // A confirmation has the warning just when all of these runs together don't blame it.
+  claim if result is some(second) {
+    periods = periods_for(second.watched, program.sites.size)
+    candidates = candidates_at(program.sites, periods).size
+    every each in second.verdicts {
+      if each.1 is :confirmed(_, is_late) {
+        is_late == not deserves_blame(each.0, candidates, periods, second.simulation.reports)
       }
     }
   }

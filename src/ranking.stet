@@ -353,6 +353,12 @@ pub fn Diagnosis.goes_with(self, condition: Condition) -> Size? {
   if @rounds[round].deserving.has(condition) { round } else { none }
 }
 
+// Whether a suspect with this condition only stands out once earlier suspects' runs are set aside.
+// It may be a bug that they hid, or just the runs in which one of them couldn't be seen.
+pub fn Diagnosis.is_late(self, condition: Condition) -> Bool {
+  not @rounds[0].deserving.has(condition)
+}
+
 // Whether there are up to three, best first, and each from a different site. One is only left out
 // for another at its own site, or for three, that are at least as good.
 spec fn are_best_of(best: [RunnerUp], all: [RunnerUp]) -> Bool {
@@ -490,6 +496,14 @@ pub fn diagnose(sites: [Site], periods: [Period?], reports: [Report]) -> Diagnos
   }
 
   claim every at, suspect in result.suspects { result.rounds[at].deserving.has(suspect.condition) }
+
+  // A suspect is late just when all of the runs together don't blame it, so the first never is.
+  claim every suspect in result.suspects {
+    result.is_late(suspect.condition)
+      == not deserves_blame(suspect.condition, candidates_at(sites, periods).size, periods, reports)
+  }
+
+  claim if result.suspects.first() is some(first) { not result.is_late(first.condition) }
 
   // No condition leans to a suspect that isn't there, so `goes_with` always has an answer.
   claim every condition: Condition {

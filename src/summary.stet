@@ -10,6 +10,8 @@ import ./report { Report }
 import ./simulation { Simulation }
 import ./verdict { Verdict }
 
+const late_warning = "only once earlier suspects' runs are set aside"
+
 // A number and its noun, as in "1 run" or "1,200 runs".
 spec fn spelled(count: Int, noun: [u8]) -> List<u8> {
   decimal_with_commas(count) + " ".bytes + noun + if count == 1 { [] } else { "s".bytes }
@@ -117,6 +119,7 @@ fn add_suspect(
     out.add("   Mostly predicts the failures of suspect {earlier + 1}.\n")
   }
 
+  if diagnosis.is_late(suspect.condition) { out.add("   Stands out {late_warning}.\n") }
   out.add("   Raises the chance of failure by {percent(suspect.rise, certainty)} points or more:\n")
   out.add("     from {failure_rate(suspect.evidence.seen)} where it was sampled\n")
   out.add("     to {failure_rate(suspect.evidence.held)} where it was seen true\n")
@@ -181,7 +184,8 @@ pub fn describe(sites: [Site], simulation: Simulation, diagnosis: Diagnosis) -> 
 
 fn wording(verdict: Verdict) -> Text {
   match verdict {
-    :confirmed(round) => "confirmed as follow-up suspect {round + 1}"
+    :confirmed(round, is_late) => "confirmed as follow-up suspect {round + 1}"
+      + if is_late { ", but {late_warning}" } else { "" }
     :same_bug(round) => "same bug as follow-up suspect {round + 1}"
     :not_confirmed(held) => "not confirmed, true in {held.failed.with_commas()} failing"
       + " and {held.passed.with_commas()} passing runs"

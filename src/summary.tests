@@ -168,6 +168,28 @@ test "a suspect has the warning just when a plain count of all the runs doesn't 
   }
 }
 
+test "the warning comes below the line that ties a suspect to an earlier one" {
+  // `f() < 0` is a sign of b's bug, and a's bug is so common that it hides that sign at first.
+  kinds: List<(Size, Bool, [List<Outcome>; 3])> = [
+    (20_000, true, [[1], [0], [2]]),
+    (500, true, [[0], [1], [0]]),
+    (100, true, [[0], [0], [0]]),
+    (1000, false, [[0], [0], [0]]),
+    (200, false, [[0], [1], [2]]),
+    (10_000, false, [[0], [0], [2]]),
+  ]
+
+  reports = kinds.flat_map(
+    ((copies, failed, samples)) => List.filled(copies, model.Run { failed, samples }.report())
+  )
+
+  text =
+    describe(three_sites, Simulation { reports }, ranking.diagnose(three_sites, [1; 3], reports))
+  expect text.contains(
+    "\n3. f() returns < 0 (line 3, in main)\n   Mostly predicts the failures of suspect 2.\n{warning}\n"
+  )
+}
+
 test "a suspect lists its three best runners-up, each with its own rise" {
   sites =
     List.filled_by(5, at => Site { kind: :branch, line: at + 1, function: "f", text: "b{at}" })
@@ -201,7 +223,8 @@ test "a suspect lists its three best runners-up, each with its own rise" {
 }
 
 test wording {
-  :confirmed(0)                                  => "confirmed as follow-up suspect 1"
+  :confirmed(0, false)                           => "confirmed as follow-up suspect 1"
+  :confirmed(1, true)                            => "confirmed as follow-up suspect 2, but only once earlier suspects' runs are set aside"
   :same_bug(2)                                   => "same bug as follow-up suspect 3"
   :not_confirmed(Split { failed: 1, passed: 1 }) => "not confirmed, true in 1 failing and 1 passing runs"
   :not_confirmed(Split { failed: 1000 })         => "not confirmed, true in 1,000 failing and 0 passing runs"

@@ -7,7 +7,7 @@ import ./report { Report }
 
 // `round` is the position of one of the follow-up's suspects.
 pub type Verdict =
-  | confirmed(round: Size)
+  | confirmed(round: Size, is_late: Bool)
   | same_bug(round: Size)
   | not_confirmed(held: Split)  // all the runs in which it was true
 
@@ -28,7 +28,9 @@ pub spec fn Verdict.fits(
   suspects = diagnosis.suspects
   is_suspect = suspects.any(suspect => suspect.condition == condition)
   match self {
-    :confirmed(round) => round < suspects.size and suspects[round].condition == condition
+    :confirmed(round, is_late) => round < suspects.size
+      and suspects[round].condition == condition
+      and is_late == diagnosis.is_late(condition)
     :same_bug(round) => not is_suspect and diagnosis.goes_with(condition) == round
     :not_confirmed(held) => not is_suspect
       and is_count_of(held, condition, reports)
@@ -54,7 +56,7 @@ pub fn judge(condition: Condition, diagnosis: Diagnosis, reports: [Report]) -> V
   claim result.fits(condition, diagnosis, reports)
 
   if diagnosis.suspects.find_where(suspect => suspect.condition == condition) is some(round) {
-    return :confirmed(round)
+    return :confirmed(round, diagnosis.is_late(condition))
   }
 
   if diagnosis.goes_with(condition) is some(round) { return :same_bug(round) }

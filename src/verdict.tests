@@ -27,7 +27,12 @@ fn verdict_on_c(runs: List<model.Run>) -> (List<Text>, Verdict) {
 
 test "a suspect is confirmed, even if an earlier one took most of its failures" {
   runs = times(500, true, "ac") + times(100, true, "c") + times(50, false, "c")
-  expect verdict_on_c(runs) == (["a is true", "c is true"], :confirmed(1))
+  expect verdict_on_c(runs) == (["a is true", "c is true"], :confirmed(1, false))
+}
+
+test "a suspect that an earlier one hid is confirmed as late" {
+  runs = times(5000, true, "a") + times(100, true, "c") + times(900, false, "c")
+  expect verdict_on_c(runs) == (["a is true", "c is true"], :confirmed(1, true))
 }
 
 test "the same bug is the one that it mostly predicts, however long it keeps its blame" {
@@ -60,8 +65,11 @@ test "it isn't confirmed by its opposite, or by no runs at all" {
 
 // The ticket's words, on every sample of every run. Only the scoring and the suspects are borrowed.
 fn plain_verdict(condition: Condition, suspects: [Condition], runs: [model.Run]) -> Verdict {
-  if suspects.find(condition) is some(round) { return :confirmed(round) }
   Condition { site, outcomes, .. } = condition
+  if suspects.find(condition) is some(round) {
+    return :confirmed(round, plain_evidence(runs, site, outcomes).rise(6) is none)
+  }
+
   blamed = plain_going_with(
     runs,
     suspects,
