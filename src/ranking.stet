@@ -597,6 +597,15 @@ pub fn diagnose(sites: [Site], periods: [Period?], reports: [Report]) -> Diagnos
     suspects.push(Suspect { condition, evidence, rise, failures })
   }
 
+  // The first round has all of the runs.
+  prove left_by(pool.blamed[..0], reports) == reports
+  prove is_round_of(rounds[0], candidates, periods, reports)
+  prove every suspect in suspects { candidates.has(suspect.condition) }
+  prove every suspect in suspects {
+    rounds[0].deserving.has(suspect.condition)
+      == deserves_blame(suspect.condition, candidates.size, periods, reports)
+  }
+
   leanings = leanings_of(candidates, gains)
   prove every condition: Condition {
     if leanings.get(condition) is some(round) {
