@@ -24,7 +24,7 @@
 8. A clear cause is found, however long the loop that it's in, even if it cuts that loop short, or a
    commoner bug stops runs before it. One that only harms long runs is found if passing runs that went
    round about as often show that length can't account for it. README.md gives the limits where
-   sampling is sparse.
+   sampling is sparse, and where no passing run is nearly as long as the failing ones, as in a hang.
 9. About 1 round in 100, at most, blames any innocent condition by luck. That includes one that's
    the same at every visit of a run.
 10. The first summary is exactly the same with or without a follow-up, and no run is in both batches.

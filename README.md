@@ -87,8 +87,12 @@ Loops have these limits:
 - A few samples say little about how long a run was. So a cause that only harms long runs may go
   unnamed if those take only a few samples of its site. Its blame is then withheld, or it gives no
   lead, and a follow-up that watches the site can name it.
-- If failing runs go round a loop 100 times as often, it takes about 100 passing runs to match one
-  of them. So a rare cause that makes its own loop far longer may need more `--runs`.
+- Where no passing run is nearly as long as the failing ones, as in a hang, those had far more chances
+  to see an innocent condition true. If they go round 100 times as often, a cause that's true just once
+  has to be true in over 100 times as large a part of them. So one that's true in every hang, but in 1
+  passing run in 100 too, goes unnamed. More `--runs` don't lift that limit, and nor do `--one-in 1` or
+  `--watch`. A lower `--max-steps` can, as 2,000 does for `hang` in test/hangs.sh, so long as the
+  passing runs still finish. More runs only help a cause that's rarer than that in the passing runs.
 
 ## Which bug a condition goes with
 When a batch's suspects are all known, each condition has a *gain* at each of them. That's the share of
@@ -275,12 +279,12 @@ It isn't proved that the scoring names a real cause, or clears an innocent condi
   batch's is refused too, and that no seed is refused without an overlap.
 - That the countdowns are fair, keep to the budget and change no run, and that a seed gives the same
   answer on one core as on many.
-- That a clear cause is found in a loop of any length, on drawn reports and on example programs, and
-  that three are found in turn, as branches or signs, with one visit in 10 sampled. With one in 4 or
-  50, it's found if it cuts its loop short at once, if a commoner bug stops runs before the loop, or both.
+- That a clear cause is found in a loop of any length, on drawn reports and on example programs, unless
+  no passing run is nearly as long as its failing ones, which is the limit on hangs above. That three
+  are found in turn, as branches or signs, with one visit in 10 sampled. With one in 4 or 50, a cause
+  is found if it cuts its loop short at once, if a commoner bug stops runs before the loop, or both.
   With one in 4 or 30, a flag that causes failures is found though it changes its loop's length.
   With one in 1 or 2, a branch or a sign that only harms long runs is found, even if their lengths vary.
-  A cause that makes most, but not all, of its runs hang in its loop can be missed (see REVIEWS.md).
 - That luck blames an innocent condition in about 1 round in 100 at most, even if failing runs go
   round its loop more or less often. That's counted for conditions that are true at random, for a
   whole run, in bursts, periodically and once in a run. It's counted for branches and for signs, with
