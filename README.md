@@ -198,8 +198,10 @@ A program has one instruction on each line, and starts at `fn main()`. Put space
 
 A run passes if main returns. It fails on a bad index, a division by zero, a failed check, an `input`
 below 1, a full stack, or after `--max-steps` instructions. The arrays have 65,536 words in all, and
-so does the stack. A call takes a word of it for each of the function's variables, and for each
-different number in its text. Reaching the end of a function counts as a `return` instruction.
+so does the stack. Each call that hasn't returned, including `main`, takes a word of it for each of
+the function's variables and parameters, and for each different number in its instructions. The number
+0 always counts as one of those, whether or not it's written. So a function that has just `n` and `1`
+takes 3 words. Reaching the end of a function counts as a `return` instruction.
 
 ## What's proved
 These hold for any reports, whenever the command gets as far as printing. A *report* has one run's

@@ -73,6 +73,26 @@ test "a run may use all its steps, counting main's return" {
   expect outcome("x = 1\nx = 2", max_steps: 2) == Crash { fault: :hang, line: 3 }
 }
 
+type Variables = Int where 0 <= it <= 20
+
+test "a recursion overflows the stack just when README.md's count says so" (
+  variables: Variables,
+  numbers: List<i8>,
+) {
+  // None of these lines is run. Each number is written in two ways, and the array's size and the
+  // comment aren't operands.
+  unused = List.filled_by(variables, at => "v{at} = n\n").join("")
+    + numbers.map(number => "check {number} == {Int(number).zero_pad(5)}\n").join("")
+    + "array cells[1000]  # 2000"
+  down = "fn down(n)\nif n == 1 goto done\nn = n - 1\ndown(n)\ndone:\nreturn n\n{unused}"
+
+  // `main` has the number of calls, and 0.
+  words = 1 + variables + Set.of(numbers + [0, 1]).size
+  calls = (65_536 - 2) / words
+  expect outcome("down({calls})\n{down}") is none
+  expect outcome("down({calls + 1})\n{down}") == Crash { fault: :stack_overflow, line: 6 }
+}
+
 test "each call has its own variables" {
   body = """
     x = fibonacci(15)
