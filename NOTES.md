@@ -1,11 +1,7 @@
 # Notes
 
 ## Open questions
-- What should `--follow-up-seed` do when its runs include some of the first batch's? That's so whenever
-  it equals `--seed`, which is 1 by default. The ticket allows any seed, but rule 10 says that no run is
-  in both batches, since a suspect could be confirmed by the very luck that got it blamed. For now, rule
-  10 stands and such a seed is refused. Making other runs in their place would break the promise that
-  `--seed S --runs N` shows them again.
+- The cases that REVIEWS.md lists for the owner to decide stay as they are. Its 1 and 6 are settled.
 
 ## Rules that must always hold
 1. Every failure is counted once: in each batch, those assigned to the suspects and those left
