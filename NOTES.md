@@ -1,43 +1,35 @@
 # Notes
 
-## Open questions
-- The cases that REVIEWS.md lists for the owner to decide stay as they are. Its 1 and 6 are settled.
-
 ## Rules that must always hold
 1. Every failure is counted once: in each batch, those assigned to the suspects and those left
    unexplained add up to that batch's total.
-2. A condition that a run didn't sample is unknown. It never counts as true or false there, the
-   run is in none of the site's printed counts or rises, and its failure is never assigned there. The
-   site's sampling rate, and how many runs missed it, may withhold blame, but never give it.
-3. No condition is blamed merely because failing runs reach its code, or go round its loop more or
-   less often, outside README.md's limits. That includes one that's true once in a run, when failing
-   runs leave its loop early, and one that only changes how long the loop is. A crash inside a loop may be put down to "the loop goes on".
+2. A condition that a run didn't sample is unknown. It never counts as true or false there, the run is
+   in none of the site's printed counts or rises, and its failure is never assigned there. The site's
+   sampling rate, and how many runs missed it, may withhold blame, but never give it.
+3. Outside README.md's limits, an innocent condition is only blamed by luck, and about 1 round in 100,
+   at most, blames any. It earns no blame because failing runs reach its code, or go round its loop
+   more or less often. That includes one that's the same at every visit of a run, one that's true once
+   in a run when failing runs leave its loop early, and one that only changes how long the loop is.
 4. Of the conditions that deserve blame, each suspect is the one that most raises the chance of
    failure in the runs that earlier suspects left, so a common bug doesn't hide a rare one.
 5. Sampling never changes what a run does, and a report holds only what really happened in its run.
 6. Sampling is fair: each visit to a site has the same chance, whatever the rhythm of the program.
 7. The same program, options and seeds give the same answer.
-8. A clear cause is found, however long the loop that it's in, even if it cuts that loop short, or a
-   commoner bug stops runs before it. One that only harms long runs is found if passing runs that went
-   round about as often show that length can't account for it. README.md gives the limits where
-   sampling is sparse, and where no passing run is nearly as long as the failing ones, as in a hang.
-9. About 1 round in 100, at most, blames any innocent condition by luck. That includes one that's
-   the same at every visit of a run.
-10. The first summary is exactly the same with or without a follow-up, and no run is in both batches.
-11. A follow-up misses no visit to a watched site, and samples and blames no other site. So each of its
+8. Outside README.md's limits, a clear cause is found, however long the loop that it's in, even if it
+   cuts that loop short, or a commoner bug stops runs before it. One that only harms long runs is found
+   if passing runs that went round about as often show that length can't account for it.
+9. The two batches are independent. No run is in both, and the first summary is exactly the same with
+   or without a follow-up. With `--follow-up-seed S`, the follow-up's N runs are those of
+   `--seed S --runs N` with the same `--max-steps`, whatever the first batch was.
+10. A follow-up misses no visit to a watched site, and samples and blames no other site. So each of its
     failures goes to the first suspect that was really true in that run.
-12. Every first suspect gets one verdict, from the follow-up's runs alone. It's never confirmed, or
-    called the same bug as another, unless it deserved blame there.
-13. No condition is called the same bug as a suspect, or listed under it, unless that suspect's failures
-    are commoner in the runs that saw it true than in all that sampled its site.
-14. In a batch, a condition goes with one suspect at most, and only if it deserved blame in that
-    suspect's round. The verdicts, the runners-up and the "Mostly predicts" line all follow that one
-    answer. It never changes the suspects, their order, their rises or their failures.
-15. With `--follow-up-seed S`, the follow-up's N runs are those of `--seed S --runs N`, with the same
-    `--max-steps`, whatever the first batch was. The option never changes which sites are watched.
-16. In either batch, a suspect has the "Stands out only once" warning just when it didn't deserve blame
+11. A condition is only tied to a suspect on its own batch's evidence. It goes with one suspect at
+    most, and only if it deserved blame in that suspect's round, and that suspect's failures are
+    commoner in the runs that saw it true than in all that sampled its site. The runners-up, the "Mostly
+    predicts" line and the verdict `same bug` all follow that one answer. Every first suspect gets one
+    verdict, from the follow-up's runs alone, and is only confirmed if it deserved blame there.
+12. In either batch, a suspect has the "Stands out only once" warning just when it didn't deserve blame
     in that batch's first round. A verdict has it just when it confirms a follow-up suspect that does.
-    The warning changes nothing else.
 
 ## Other rules
 - A condition passes the test of luck if it's seen true in more of the failing runs than of the
@@ -68,9 +60,6 @@
   in the first round and a suspect in a later one, it has the warning.
 - A rise is printed rounded to the nearest, so 0.16 points is "0.2 points or more".
 - Ranking uses the low end of the estimated rise, so 5 failures in 5 runs don't outrank 990 in 1,000.
-- The passing runs in which a suspect was seen true are set aside with its failures. Otherwise its
-  opposite would be blamed for the next bug.
-- A tie goes to the earlier line, and then to the narrower condition, such as `< 0` before `<= 0`.
 - The budget is for an average run, as the pilot measured it. A site that the pilot never reached is
   sampled at every visit. The pilot isn't counted in the summary.
 - The first summary is printed before the follow-up's runs begin.
