@@ -91,7 +91,7 @@ Loops have these limits:
   to see an innocent condition true. If they go round 100 times as often, a cause that's true just once
   has to be true in over 100 times as large a part of them. So one that's true in every hang, but in 1
   passing run in 100 too, goes unnamed. More `--runs` don't lift that limit, and nor do `--one-in 1` or
-  `--watch`. A lower `--max-steps` can, as 2,000 does for `hang` in test/hangs.sh, so long as the
+  `--watch`. A lower `--max-steps` can, as 2,000 does for test/programs/hang.asm, so long as the
   passing runs still finish. More runs only help a cause that's rarer than that in the passing runs.
 
 ## Which bug a condition goes with

@@ -1,32 +1,7 @@
-#!/bin/sh
 # A cause that only harms long runs is named, if passing runs that are about as long clear the length.
-set -e
-
-# Runs the program with these arguments, and compares what it prints with standard input.
-expect_output() {
-  "$PROGRAM" "$@" > out < /dev/null
-  diff - out || { echo "wrong output for: $*"; exit 1; }
-}
 
 # A file has 2 or 100 records, and a run fails just when a long file has a certain header.
-cat > long <<'END'
-fn main()
-  kind = input 3
-  n = input 10
-  n = n / 7
-  n = n * 98
-  n = n + 2
-top:
-  x = kind + i
-  if x != 0 goto plain
-  wide = 1
-plain:
-  i = i + 1
-  if i < n goto top
-  used = wide * n
-  check used < 50
-END
-expect_output long --one-in 1 <<'END'
+$ bugloc long.asm --one-in 1
 20,000 runs: 17,949 passed and 2,051 failed.
 Sampled 1,295,788 of 1,295,788 visits to 2 sites, in 5.3 bytes a run.
 
@@ -38,8 +13,9 @@ Sampled 1,295,788 of 1,295,788 visits to 2 sites, in 5.3 bytes a run.
        2,051  failed check at line 15
 
 2,051 + 0 unexplained = 2,051 failures
-END
-expect_output long --follow-up 5000 <<'END'
+[exit 0]
+
+$ bugloc long.asm --follow-up 5000
 20,000 runs: 17,949 passed and 2,051 failed.
 Sampled 647,195 of 1,295,788 visits to 2 sites, in 3.7 bytes a run.
 Each suspect is judged on the runs in which none above it was seen true.
@@ -79,38 +55,10 @@ Sampled 314,980 of 314,980 visits to 2 sites, in 5.3 bytes a run.
 Verdicts on the first suspects:
 1. x != 0 is false (line 9, in main): confirmed as follow-up suspect 1
 2. i < n is true (line 13, in main): not confirmed, true in 510 failing and 4,490 passing runs
-END
+[exit 0]
 
 # The lengths vary, the header shows as a sign, and long files have more of the innocent comments.
-cat > varied <<'END'
-fn main()
-  kind = input 3
-  big = input 10
-  big = big / 8
-  n = input 40
-  n = n + 80
-  n = n * big
-  few = input 3
-  few = few + 1
-  n = n + few
-top:
-  r = read(kind, i)
-  seen = seen | r
-  c = input 200
-  if c != 0 goto plain
-  comments = comments + 1
-plain:
-  i = i + 1
-  if i <= n goto top
-  used = seen * n
-  check used < 50
-fn read(kind, i)
-  x = kind + i
-  x = x + 1
-  x = 1 / x
-  return x
-END
-expect_output varied --one-in 1 <<'END'
+$ bugloc varied.asm --one-in 1
 20,000 runs: 18,665 passed and 1,335 failed.
 Sampled 1,410,951 of 1,410,951 visits to 3 sites, in 7.4 bytes a run.
 
@@ -122,4 +70,4 @@ Sampled 1,410,951 of 1,410,951 visits to 3 sites, in 7.4 bytes a run.
        1,335  failed check at line 21
 
 1,335 + 0 unexplained = 1,335 failures
-END
+[exit 0]

@@ -1,30 +1,7 @@
-#!/bin/sh
 # A second batch of runs looks closely at the sites that the first found promising.
-set -e
-
-# Runs the program with these arguments, and compares what it prints with standard input.
-expect_output() {
-  "$PROGRAM" "$@" > out < /dev/null
-  diff - out || { echo "wrong output for: $*"; exit 1; }
-}
 
 # A real cause behind a commoner bug has its blame withheld, so its site is watched.
-cat > behind <<'END'
-fn main()
-  luck = input 5
-  check luck != 0
-  titled = input 5
-  w = 1
-top:
-  kind = titled + i
-  if kind != 0 goto row
-  w = input 10
-row:
-  i = i + 1
-  if i < 100 goto top
-  x = 100 / w
-END
-expect_output behind --runs 40000 --one-in 100 --follow-up 5000 <<'END'
+$ bugloc behind.asm --runs 40000 --one-in 100 --follow-up 5000
 40,000 runs: 31,387 passed and 8,613 failed.
 Sampled 64,071 of 6,407,800 visits to 2 sites, in 2.0 bytes a run.
 
@@ -49,21 +26,10 @@ No suspect was seen true in 988 failures:
          988  failed check at line 3
 
 79 + 988 unexplained = 1,067 failures
-END
+[exit 0]
 
 # Four samples give no lead.
-cat > hunch <<'END'
-fn main()
-  mode = input 40
-  if mode != 0 goto usual
-  bad = 1
-usual:
-  size = input 3
-  if size == 0 goto done
-done:
-  check bad == 0
-END
-expect_output hunch --runs 2000 --one-in 1000 --follow-up 2000 <<'END'
+$ bugloc hunch.asm --runs 2000 --one-in 1000 --follow-up 2000
 2,000 runs: 1,951 passed and 49 failed.
 Sampled 4 of 4,000 visits to 2 sites, in 0.0 bytes a run.
 
@@ -73,10 +39,10 @@ No suspect was seen true in 49 failures:
 49 unexplained = 49 failures
 
 Nothing to follow up.
-END
+[exit 0]
 
 # A hunch finds what they missed.
-expect_output hunch --runs 2000 --one-in 1000 --follow-up 2000 --watch 7 --watch 3 <<'END'
+$ bugloc hunch.asm --runs 2000 --one-in 1000 --follow-up 2000 --watch 7 --watch 3
 2,000 runs: 1,951 passed and 49 failed.
 Sampled 4 of 4,000 visits to 2 sites, in 0.0 bytes a run.
 
@@ -97,10 +63,10 @@ Sampled 4,000 of 4,000 visits to 2 sites, in 4.0 bytes a run.
           43  failed check at line 9
 
 43 + 0 unexplained = 43 failures
-END
+[exit 0]
 
 # Too few runs confirm nothing, even a real cause.
-expect_output hunch --runs 2000 --follow-up 30 <<'END'
+$ bugloc hunch.asm --runs 2000 --follow-up 30
 2,000 runs: 1,951 passed and 49 failed.
 Sampled 4,000 of 4,000 visits to 2 sites, in 4.0 bytes a run.
 
@@ -121,10 +87,10 @@ Sampled 30 of 60 visits to 2 sites, in 2.0 bytes a run.
 
 Verdicts on the first suspects:
 1. mode != 0 is false (line 3, in main): not confirmed, true in 0 failing and 0 passing runs
-END
+[exit 0]
 
 # The shop's five sparse leads are four bugs.
-expect_output --one-in 10 --follow-up 10000 <<'END'
+$ bugloc --one-in 10 --follow-up 10000
 20,000 runs: 18,374 passed and 1,626 failed.
 Sampled 2,373,897 of 23,742,201 visits to 12 sites, in 13.6 bytes a run.
 Each suspect is judged on the runs in which none above it was seen true.
@@ -230,21 +196,10 @@ Verdicts on the first suspects:
 3. shelf < 200 is false (line 39, in find): same bug as follow-up suspect 1
 4. weigh(lines) returns == 0 (line 12, in main): confirmed as follow-up suspect 2
 5. speed >= 6 is false (line 14, in main): confirmed as follow-up suspect 4
-END
+[exit 0]
 
 # The failures that missed their cause's one visit are now explained.
-cat > records <<'END'
-fn main()
-top:
-  c = input 20000
-  if c != 0 goto fine
-  bad = 1
-fine:
-  i = i + 1
-  if i < 1000 goto top
-  check bad == 0
-END
-expect_output records --follow-up 5000 <<'END'
+$ bugloc scan.asm --follow-up 5000
 20,000 runs: 19,043 passed and 957 failed.
 Sampled 999,702 of 40,000,000 visits to 2 sites, in 4.0 bytes a run.
 
@@ -275,25 +230,10 @@ Sampled 5,000,000 of 10,000,000 visits to 2 sites, in 3.0 bytes a run.
 
 Verdicts on the first suspects:
 1. c != 0 is false (line 4, in main): confirmed as follow-up suspect 1
-END
+[exit 0]
 
 # A cache hit only looks guilty because failing runs are longer.
-cat > cache <<'END'
-array seen[500]
-fn main()
-  n = input 200
-  n = n + 20
-top:
-  k = input 500
-  h = seen[k]
-  if h != 0 goto hit
-  seen[k] = 1
-hit:
-  i = i + 1
-  if i < n goto top
-  check n < 200
-END
-expect_output cache --follow-up 5000 <<'END'
+$ bugloc cache.asm --follow-up 5000
 20,000 runs: 17,916 passed and 2,084 failed.
 Sampled 958,687 of 4,794,214 visits to 2 sites, in 5.0 bytes a run.
 
@@ -317,23 +257,34 @@ No suspect was seen true in 481 failures:
 
 Verdicts on the first suspects:
 1. h != 0 is true (line 8, in main): not confirmed, true in 481 failing and 4,254 passing runs
-END
+[exit 0]
 
 # Sampling this sparse blames an innocent title, since no run samples its site twice.
-cat > title <<'END'
-fn main()
-  titled = input 2
-  w = input 2
-top:
-  kind = titled + i
-  if kind != 0 goto row
-  titles = titles + 1
-  goto next
-row:
-  x = 100 / w
-next:
-  i = i + 1
-  if i < 5 goto top
-END
-"$PROGRAM" title --one-in 1000 --runs 100000 --seed 2 --follow-up 20000 > out
-grep -qxF '1. kind != 0 is false (line 6, in main): not confirmed, true in 4,890 failing and 5,050 passing runs' out
+$ bugloc title.asm --one-in 1000 --runs 100000 --seed 2 --follow-up 20000
+100,000 runs: 49,770 passed and 50,230 failed.
+Sampled 657 of 598,368 visits to 2 sites, in 0.0 bytes a run.
+
+1. kind != 0 is false (line 6, in main)
+   Raises the chance of failure by 22.0 points or more:
+     from 22.6% (82 of 363 runs) where it was sampled
+     to 58.5% (38 of 65 runs) where it was seen true
+   Explains 38 failures:
+          38  division by zero at line 10
+
+No suspect was seen true in 50,192 failures:
+      50,192  division by zero at line 10
+
+38 + 50,192 unexplained = 50,230 failures
+
+Follow-up on line 6:
+20,000 runs: 10,095 passed and 9,905 failed.
+Sampled 65,270 of 120,635 visits to 2 sites, in 2.5 bytes a run.
+
+No suspect was seen true in 9,905 failures:
+       9,905  division by zero at line 10
+
+9,905 unexplained = 9,905 failures
+
+Verdicts on the first suspects:
+1. kind != 0 is false (line 6, in main): not confirmed, true in 4,890 failing and 5,050 passing runs
+[exit 0]

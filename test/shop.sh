@@ -15,3 +15,16 @@ for seed in 1 2 3 4 5; do
   expect_text '  luck == 0 is true (line 62'
   [ "$(grep -c '^[0-9]*\. ' out)" = 4 ] || { echo "expected four suspects: $(cat out)"; exit 1; }
 done
+
+# Whatever the seed, the bank being down is the hang, and is listed under no other bug.
+for seed in $(seq 20); do
+  "$PROGRAM" --follow-up 20000 --seed $seed > out
+  awk '
+    /^Verdicts/ { judging = 1 }
+    { is_bank = /\(line (17|62|72),/ }
+    /^[0-9]+\. / && !judging { is_hang[suspect = $1 + 0] = is_bank }
+    /^ +\+/ && is_bank != is_hang[suspect] { wrong = 1 }
+    judging && is_bank { judged = 1; if (!/ follow-up suspect / || !is_hang[$NF]) wrong = 1 }
+    END { exit wrong || !judged }
+  ' out || { echo "wrong bug for seed $seed: $(cat out)"; exit 1; }
+done

@@ -1,26 +1,7 @@
-#!/bin/sh
 # A rare branch or sign in a loop is blamed if it causes failures, and not otherwise.
-set -e
-
-# Runs the program with these arguments, and compares what it prints with standard input.
-expect_output() {
-  "$PROGRAM" "$@" > out < /dev/null
-  diff - out || { echo "wrong output for: $*"; exit 1; }
-}
 
 # One record in 20,000 is bad, and a run reads 1,000.
-cat > scan <<'END'
-fn main()
-top:
-  c = input 20000
-  if c != 0 goto fine
-  bad = 1
-fine:
-  i = i + 1
-  if i < 1000 goto top
-  check bad == 0
-END
-expect_output scan --one-in 1 <<'END'
+$ bugloc scan.asm --one-in 1
 20,000 runs: 19,043 passed and 957 failed.
 Sampled 40,000,000 of 40,000,000 visits to 2 sites, in 7.0 bytes a run.
 
@@ -32,8 +13,9 @@ Sampled 40,000,000 of 40,000,000 visits to 2 sites, in 7.0 bytes a run.
          957  failed check at line 9
 
 957 + 0 unexplained = 957 failures
-END
-expect_output scan <<'END'
+[exit 0]
+
+$ bugloc scan.asm
 20,000 runs: 19,043 passed and 957 failed.
 Sampled 999,702 of 40,000,000 visits to 2 sites, in 4.0 bytes a run.
 
@@ -48,21 +30,10 @@ No suspect was seen true in 930 failures:
          930  failed check at line 9
 
 27 + 930 unexplained = 957 failures
-END
+[exit 0]
 
 # The same with 20 records, and few runs.
-cat > short <<'END'
-fn main()
-top:
-  c = input 400
-  if c != 0 goto fine
-  bad = 1
-fine:
-  i = i + 1
-  if i < 20 goto top
-  check bad == 0
-END
-expect_output short --runs 500 <<'END'
+$ bugloc short.asm --runs 500
 500 runs: 479 passed and 21 failed.
 Sampled 20,000 of 20,000 visits to 2 sites, in 5.0 bytes a run.
 
@@ -74,23 +45,10 @@ Sampled 20,000 of 20,000 visits to 2 sites, in 5.0 bytes a run.
           21  failed check at line 9
 
 21 + 0 unexplained = 21 failures
-END
+[exit 0]
 
 # The bad record shows as a returned sign.
-cat > reader <<'END'
-fn main()
-top:
-  r = read()
-  lost = lost | r
-  i = i + 1
-  if i < 200 goto top
-  check lost >= 0
-fn read()
-  c = input 4000
-  c = c - 1
-  return c
-END
-expect_output reader --runs 2000 --one-in 1 <<'END'
+$ bugloc reader.asm --runs 2000 --one-in 1
 2,000 runs: 1,902 passed and 98 failed.
 Sampled 800,000 of 800,000 visits to 2 sites, in 7.1 bytes a run.
 
@@ -102,24 +60,10 @@ Sampled 800,000 of 800,000 visits to 2 sites, in 7.1 bytes a run.
           98  failed check at line 7
 
 98 + 0 unexplained = 98 failures
-END
+[exit 0]
 
 # The bad record is a second bug, behind a first.
-cat > two <<'END'
-fn main()
-  mode = input 10
-  if mode != 0 goto top
-  bad = 1
-top:
-  c = input 10000
-  if c != 0 goto fine
-  bad = 1
-fine:
-  i = i + 1
-  if i < 300 goto top
-  check bad == 0
-END
-expect_output two --runs 3000 --one-in 1 <<'END'
+$ bugloc two.asm --runs 3000 --one-in 1
 3,000 runs: 2,626 passed and 374 failed.
 Sampled 1,803,000 of 1,803,000 visits to 3 sites, in 9.0 bytes a run.
 Each suspect is judged on the runs in which none above it was seen true.
@@ -139,23 +83,10 @@ Each suspect is judged on the runs in which none above it was seen true.
           85  failed check at line 12
 
 289 + 85 + 0 unexplained = 374 failures
-END
+[exit 0]
 
 # The bad record fails only half of its runs, and other runs fail too.
-cat > half <<'END'
-fn main()
-top:
-  c = input 5000
-  if c != 0 goto fine
-  bad = input 2
-fine:
-  i = i + 1
-  if i < 500 goto top
-  check bad == 0
-  luck = input 50
-  check luck != 0
-END
-expect_output half --runs 4000 --one-in 1 <<'END'
+$ bugloc half.asm --runs 4000 --one-in 1
 4,000 runs: 3,716 passed and 284 failed.
 Sampled 4,000,000 of 4,000,000 visits to 2 sites, in 7.1 bytes a run.
 
@@ -171,24 +102,10 @@ No suspect was seen true in 77 failures:
           77  failed check at line 11
 
 207 + 77 unexplained = 284 failures
-END
+[exit 0]
 
 # An innocent branch is seen taken in most failing runs, because they go round 100 times as often.
-cat > longer <<'END'
-fn main()
-  big = input 10
-  big = big / 9
-  n = big * 990
-  n = n + 10
-top:
-  c = input 500
-  if c != 0 goto fine
-fine:
-  i = i + 1
-  if i < n goto top
-  check big == 0
-END
-expect_output longer --runs 5000 --one-in 1 <<'END'
+$ bugloc longer.asm --runs 5000 --one-in 1
 5,000 runs: 4,461 passed and 539 failed.
 Sampled 1,167,220 of 1,167,220 visits to 2 sites, in 5.3 bytes a run.
 
@@ -196,21 +113,10 @@ No suspect was seen true in 539 failures:
          539  failed check at line 12
 
 539 unexplained = 539 failures
-END
+[exit 0]
 
 # An innocent branch goes the same way at all 1,000 visits of a run.
-cat > steady <<'END'
-fn main()
-  mode = input 2
-top:
-  if mode == 0 goto next
-next:
-  i = i + 1
-  if i < 1000 goto top
-  luck = input 4
-  check luck != 0
-END
-expect_output steady --runs 1000 --one-in 1 <<'END'
+$ bugloc steady.asm --runs 1000 --one-in 1
 1,000 runs: 792 passed and 208 failed.
 Sampled 2,000,000 of 2,000,000 visits to 2 sites, in 7.0 bytes a run.
 
@@ -218,4 +124,4 @@ No suspect was seen true in 208 failures:
          208  failed check at line 9
 
 208 unexplained = 208 failures
-END
+[exit 0]

@@ -1,25 +1,7 @@
-#!/bin/sh
 # A suspect that only stands out once earlier suspects' runs are set aside says so.
-set -e
-
-# Runs the program with these arguments, and compares what it prints with standard input.
-expect_output() {
-  "$PROGRAM" "$@" > out < /dev/null
-  diff - out || { echo "wrong output for: $*"; exit 1; }
-}
 
 # One run in 20 fails whatever its flag is, but only a verbose run can show the cause.
-cat > verbose <<'END'
-fn main()
-  size = input 20
-  verbose = input 2
-  if verbose == 0 goto work
-  if size == 0 goto work
-  logged = 1
-work:
-  x = 100 / size
-END
-expect_output verbose --follow-up 20000 <<'END'
+$ bugloc verbose.asm --follow-up 20000
 20,000 runs: 19,007 passed and 993 failed.
 Sampled 30,183 of 30,183 visits to 2 sites, in 3.0 bytes a run.
 Each suspect is judged on the runs in which none above it was seen true.
@@ -66,21 +48,10 @@ Each suspect is judged on the runs in which none above it was seen true.
 Verdicts on the first suspects:
 1. size == 0 is true (line 5, in main): confirmed as follow-up suspect 1
 2. verbose == 0 is true (line 4, in main): confirmed as follow-up suspect 2, but only once earlier suspects' runs are set aside
-END
+[exit 0]
 
 # This second bug is real, and the reports can't tell it from the flag.
-cat > safe <<'END'
-fn main()
-  mode = input 10
-  a = input 100
-  if mode == 0 goto safe
-  if a >= 30 goto done
-  check a >= 30
-safe:
-  check a < 90
-done:
-END
-expect_output safe <<'END'
+$ bugloc safe.asm
 20,000 runs: 14,515 passed and 5,485 failed.
 Sampled 38,023 of 38,023 visits to 2 sites, in 3.8 bytes a run.
 Each suspect is judged on the runs in which none above it was seen true.
@@ -103,4 +74,4 @@ Each suspect is judged on the runs in which none above it was seen true.
          197  failed check at line 8
 
 5,288 + 197 + 0 unexplained = 5,485 failures
-END
+[exit 0]

@@ -1,28 +1,7 @@
-#!/bin/sh
 # A condition is only tied to the suspect whose failures it mostly predicts.
-set -e
-
-# Runs the program with these arguments, and compares what it prints with standard input.
-expect_output() {
-  "$PROGRAM" "$@" > out < /dev/null
-  diff - out || { echo "wrong output for: $*"; exit 1; }
-}
-
-# Whatever the seed, the bank being down is the hang, and is listed under no other bug.
-for seed in $(seq 20); do
-  "$PROGRAM" --follow-up 20000 --seed $seed > out
-  awk '
-    /^Verdicts/ { judging = 1 }
-    { is_bank = /\(line (17|62|72),/ }
-    /^[0-9]+\. / && !judging { is_hang[suspect = $1 + 0] = is_bank }
-    /^ +\+/ && is_bank != is_hang[suspect] { wrong = 1 }
-    judging && is_bank { judged = 1; if (!/ follow-up suspect / || !is_hang[$NF]) wrong = 1 }
-    END { exit wrong || !judged }
-  ' out || { echo "wrong bug for seed $seed: $(cat out)"; exit 1; }
-done
 
 # The bank is also down in a few runs that crash on a missing item, but that isn't its bug.
-expect_output --follow-up 50000 <<'END'
+$ bugloc --follow-up 50000
 20,000 runs: 18,374 passed and 1,626 failed.
 Sampled 953,218 of 23,742,201 visits to 12 sites, in 22.2 bytes a run.
 Each suspect is judged on the runs in which none above it was seen true.
@@ -117,10 +96,10 @@ Verdicts on the first suspects:
 2. weigh(lines) returns == 0 (line 12, in main): confirmed as follow-up suspect 3
 3. charge(weight) returns < 0 (line 17, in main): same bug as follow-up suspect 1
 4. speed >= 6 is false (line 14, in main): confirmed as follow-up suspect 4
-END
+[exit 0]
 
 # Its conditions are listed under the hang, though they still deserve blame after it.
-expect_output --one-in 1 --runs 50000 <<'END'
+$ bugloc --one-in 1 --runs 50000
 50,000 runs: 45,916 passed and 4,084 failed.
 Sampled 58,625,150 of 58,625,150 visits to 12 sites, in 30.6 bytes a run.
 Each suspect is judged on the runs in which none above it was seen true.
@@ -164,10 +143,10 @@ No suspect was seen true in 75 failures:
           75  failed check at line 77
 
 255 + 1,985 + 803 + 966 + 75 unexplained = 4,084 failures
-END
+[exit 0]
 
 # With the missing item unwatched, those few crashes make it a suspect, which points to the hang.
-expect_output --one-in 1000 --follow-up 50000 --watch 17 <<'END'
+$ bugloc --one-in 1000 --follow-up 50000 --watch 17
 20,000 runs: 18,374 passed and 1,626 failed.
 Sampled 23,722 of 23,742,201 visits to 12 sites, in 1.3 bytes a run.
 
@@ -219,23 +198,10 @@ No suspect was seen true in 3,798 failures:
 
 Verdicts on the first suspects:
 1. answer < 0 is true (line 72, in deliver): confirmed as follow-up suspect 1
-END
+[exit 0]
 
 # A common bug doesn't take in a rare one, though most of the rare one's runs hit it too.
-cat > common <<'END'
-fn main()
-  load = input 10
-  if load < 6 goto heavy
-heavy:
-  disk = input 25
-  if disk == 0 goto full
-full:
-  if disk > 0 goto room
-room:
-  check load >= 6
-  check disk > 0
-END
-expect_output common --one-in 3 --follow-up 3000 <<'END'
+$ bugloc common.asm --one-in 3 --follow-up 3000
 20,000 runs: 7,726 passed and 12,274 failed.
 Sampled 20,032 of 60,000 visits to 3 sites, in 2.0 bytes a run.
 Each suspect is judged on the runs in which none above it was seen true.
@@ -296,23 +262,10 @@ Verdicts on the first suspects:
 1. load < 6 is true (line 3, in main): confirmed as follow-up suspect 1
 2. disk > 0 is false (line 8, in main): same bug as follow-up suspect 2
 3. disk == 0 is true (line 6, in main): confirmed as follow-up suspect 2
-END
+[exit 0]
 
 # Nor does it when it takes all that the rare one's own suspect left.
-cat > between <<'END'
-fn main()
-  disk = input 25
-  if disk == 0 goto full
-full:
-  load = input 10
-  if load < 6 goto heavy
-heavy:
-  check load >= 6
-  if disk > 0 goto room
-room:
-  check disk > 0
-END
-expect_output between --one-in 3 --follow-up 5000 <<'END'
+$ bugloc between.asm --one-in 3 --follow-up 5000
 20,000 runs: 7,888 passed and 12,112 failed.
 Sampled 16,092 of 48,233 visits to 3 sites, in 1.6 bytes a run.
 Each suspect is judged on the runs in which none above it was seen true.
@@ -372,19 +325,10 @@ Verdicts on the first suspects:
 1. disk > 0 is false (line 9, in main): confirmed as follow-up suspect 1
 2. load < 6 is true (line 6, in main): confirmed as follow-up suspect 2
 3. disk == 0 is true (line 3, in main): same bug as follow-up suspect 1
-END
+[exit 0]
 
 # A condition that's true in a small part of a bug's runs still goes with it.
-cat > narrow <<'END'
-fn main()
-  size = input 100
-  if size < 3 goto tiny
-tiny:
-  if size < 20 goto small
-small:
-  check size >= 20
-END
-expect_output narrow --one-in 3 --runs 5000 --follow-up 2000 <<'END'
+$ bugloc narrow.asm --one-in 3 --runs 5000 --follow-up 2000
 5,000 runs: 3,985 passed and 1,015 failed.
 Sampled 3,386 of 10,000 visits to 2 sites, in 1.4 bytes a run.
 Each suspect is judged on the runs in which none above it was seen true.
@@ -426,25 +370,10 @@ Sampled 4,000 of 4,000 visits to 2 sites, in 4.0 bytes a run.
 Verdicts on the first suspects:
 1. size < 20 is true (line 5, in main): confirmed as follow-up suspect 1
 2. size < 3 is true (line 3, in main): same bug as follow-up suspect 1
-END
+[exit 0]
 
 # A sign that three bugs share evenly goes with none.
-cat > three <<'END'
-fn main()
-  kind = input 60
-  if kind < 6 goto odd
-odd:
-  if kind == 0 goto a
-a:
-  if kind == 1 goto b
-b:
-  if kind == 2 goto c
-c:
-  check kind != 0
-  check kind != 1
-  check kind != 2
-END
-expect_output three --one-in 3 --follow-up 5000 <<'END'
+$ bugloc three.asm --one-in 3 --follow-up 5000
 20,000 runs: 19,007 passed and 993 failed.
 Sampled 26,701 of 80,000 visits to 4 sites, in 2.7 bytes a run.
 Each suspect is judged on the runs in which none above it was seen true.
@@ -519,20 +448,10 @@ Verdicts on the first suspects:
 2. kind == 2 is true (line 9, in main): confirmed as follow-up suspect 3
 3. kind == 1 is true (line 7, in main): confirmed as follow-up suspect 2
 4. kind < 6 is true (line 3, in main): not confirmed, true in 242 failing and 246 passing runs
-END
+[exit 0]
 
 # A second bug that shares a sign with the first is said to mostly predict it, yet is confirmed.
-cat > shared <<'END'
-fn main()
-  kind = input 100
-  if kind < 10 goto odd
-odd:
-  if kind < 6 goto a
-a:
-  check kind >= 6
-  check kind != 7
-END
-expect_output shared --one-in 1 --runs 5000 --follow-up 5000 <<'END'
+$ bugloc shared.asm --one-in 1 --runs 5000 --follow-up 5000
 5,000 runs: 4,670 passed and 330 failed.
 Sampled 10,000 of 10,000 visits to 2 sites, in 4.0 bytes a run.
 Each suspect is judged on the runs in which none above it was seen true.
@@ -583,4 +502,4 @@ Each suspect is judged on the runs in which none above it was seen true.
 Verdicts on the first suspects:
 1. kind < 6 is true (line 5, in main): confirmed as follow-up suspect 1
 2. kind < 10 is true (line 3, in main): confirmed as follow-up suspect 2
-END
+[exit 0]

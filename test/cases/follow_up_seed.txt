@@ -1,30 +1,7 @@
-#!/bin/sh
 # A follow-up's runs can be chosen by a seed of their own.
-set -e
-
-# Runs the program with these arguments, and compares what it prints with standard input.
-expect_output() {
-  "$PROGRAM" "$@" > out < /dev/null
-  diff - out || { echo "wrong output for: $*"; exit 1; }
-}
 
 # The follow-up makes the runs of its own seed.
-cat > orders <<'END'
-fn main()
-  size = input 20
-  if size == 0 goto empty
-  weight = 5
-empty:
-  speed = input 100
-  if speed >= 4 goto pay
-  held = 1
-pay:
-  rate = 100 / weight
-  vans = input 3
-  vans = vans - held
-  check vans >= 0
-END
-expect_output orders --runs 2000 --follow-up 150 --follow-up-seed 2 <<'END'
+$ bugloc orders.asm --runs 2000 --follow-up 150 --follow-up-seed 2
 2,000 runs: 1,892 passed and 108 failed.
 Sampled 4,000 of 4,000 visits to 2 sites, in 4.0 bytes a run.
 Each suspect is judged on the runs in which none above it was seen true.
@@ -69,10 +46,10 @@ Each suspect is judged on the runs in which none above it was seen true.
 Verdicts on the first suspects:
 1. size == 0 is true (line 3, in main): confirmed as follow-up suspect 1
 2. speed >= 4 is false (line 7, in main): confirmed as follow-up suspect 2
-END
+[exit 0]
 
 # Another first batch leaves the follow-up as it was.
-expect_output orders --runs 3000 --seed 9 --follow-up 150 --follow-up-seed 2 <<'END'
+$ bugloc orders.asm --runs 3000 --seed 9 --follow-up 150 --follow-up-seed 2
 3,000 runs: 2,788 passed and 212 failed.
 Sampled 6,000 of 6,000 visits to 2 sites, in 4.0 bytes a run.
 Each suspect is judged on the runs in which none above it was seen true.
@@ -117,21 +94,10 @@ Each suspect is judged on the runs in which none above it was seen true.
 Verdicts on the first suspects:
 1. size == 0 is true (line 3, in main): confirmed as follow-up suspect 1
 2. speed >= 4 is false (line 7, in main): confirmed as follow-up suspect 2
-END
+[exit 0]
 
 # A negative seed is written without commas.
-cat > hunch <<'END'
-fn main()
-  mode = input 40
-  if mode != 0 goto usual
-  bad = 1
-usual:
-  size = input 3
-  if size == 0 goto done
-done:
-  check bad == 0
-END
-expect_output hunch --runs 2000 --one-in 1000 --follow-up 2000 --watch 3 --follow-up-seed -1000 <<'END'
+$ bugloc hunch.asm --runs 2000 --one-in 1000 --follow-up 2000 --watch 3 --follow-up-seed -1000
 2,000 runs: 1,951 passed and 49 failed.
 Sampled 4 of 4,000 visits to 2 sites, in 0.0 bytes a run.
 
@@ -152,10 +118,10 @@ Sampled 2,000 of 4,000 visits to 2 sites, in 2.0 bytes a run.
           59  failed check at line 9
 
 59 + 0 unexplained = 59 failures
-END
+[exit 0]
 
 # The seed may be 0, and the limit on steps still applies.
-expect_output orders --runs 2000 --seed 4 --max-steps 10 --follow-up 500 --follow-up-seed 0 <<'END'
+$ bugloc orders.asm --runs 2000 --seed 4 --max-steps 10 --follow-up 500 --follow-up-seed 0
 2,000 runs: 1,793 passed and 207 failed.
 Sampled 4,000 of 4,000 visits to 2 sites, in 4.0 bytes a run.
 Each suspect is judged on the runs in which none above it was seen true.
@@ -202,10 +168,10 @@ Each suspect is judged on the runs in which none above it was seen true.
 Verdicts on the first suspects:
 1. size == 0 is true (line 3, in main): confirmed as follow-up suspect 1
 2. speed >= 4 is false (line 7, in main): confirmed as follow-up suspect 2
-END
+[exit 0]
 
 # The shop's sparse leads get their verdicts from the chosen runs.
-expect_output --runs 4000 --one-in 10 --follow-up 3000 --follow-up-seed 7 <<'END'
+$ bugloc --runs 4000 --one-in 10 --follow-up 3000 --follow-up-seed 7
 4,000 runs: 3,668 passed and 332 failed.
 Sampled 542,978 of 5,436,047 visits to 12 sites, in 13.6 bytes a run.
 Each suspect is judged on the runs in which none above it was seen true.
@@ -290,10 +256,10 @@ Verdicts on the first suspects:
 2. shelf < 200 is false (line 39, in find): same bug as follow-up suspect 1
 3. find(item) returns < 0 (line 10, in main): confirmed as follow-up suspect 1
 4. weigh(lines) returns == 0 (line 12, in main): confirmed as follow-up suspect 2
-END
+[exit 0]
 
 # A seed gives no site to watch.
-expect_output hunch --runs 2000 --one-in 1000 --follow-up 2000 --follow-up-seed 5 <<'END'
+$ bugloc hunch.asm --runs 2000 --one-in 1000 --follow-up 2000 --follow-up-seed 5
 2,000 runs: 1,951 passed and 49 failed.
 Sampled 4 of 4,000 visits to 2 sites, in 0.0 bytes a run.
 
@@ -303,4 +269,4 @@ No suspect was seen true in 49 failures:
 49 unexplained = 49 failures
 
 Nothing to follow up.
-END
+[exit 0]

@@ -1,0 +1,13 @@
+fn main()
+  titled = input 2
+  w = input 20
+top:
+  kind = titled + i
+  if kind != 0 goto row
+  titles = titles + 1
+  goto next
+row:
+  x = 100 / w
+next:
+  i = i + 1
+  if i < 200 goto top
