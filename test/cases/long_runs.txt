@@ -71,3 +71,27 @@ Sampled 1,410,951 of 1,410,951 visits to 3 sites, in 7.4 bytes a run.
 
 1,335 + 0 unexplained = 1,335 failures
 [exit 0]
+
+# With few samples in a run the header's blame is withheld, and a follow-up names it.
+$ bugloc faint.asm --one-in 30 --follow-up 3000
+20,000 runs: 17,949 passed and 2,051 failed.
+Sampled 25,785 of 772,180 visits to 2 sites, in 1.7 bytes a run.
+
+No suspect was seen true in 2,051 failures:
+       2,051  failed check at line 15
+
+2,051 unexplained = 2,051 failures
+
+Follow-up on line 9:
+3,000 runs: 2,699 passed and 301 failed.
+Sampled 57,540 of 115,080 visits to 2 sites, in 2.3 bytes a run.
+
+1. x != 0 is false (line 9, in main)
+   Raises the chance of failure by 18.5 points or more:
+     from 10.0% (301 of 3,000 runs) where it was sampled
+     to 30.6% (301 of 985 runs) where it was seen true
+   Explains 301 failures:
+         301  failed check at line 15
+
+301 + 0 unexplained = 301 failures
+[exit 0]
