@@ -1,7 +1,7 @@
 // What a condition's evidence should be, as plain sums over the reports. Only claims use this.
 import ./conditions { Condition }
 import ./evidence { Evidence, Group, Split, whole_share }
-import ./program { Outcomes, SiteId }
+import ./program { Outcomes, SiteId, any_outcome }
 import ./report { Report, Sighting }
 
 pub type Measure =
@@ -11,8 +11,6 @@ pub type Measure =
 
 // Names one number of the evidence, which is about the failing runs or the passing ones.
 pub data Figure { site: SiteId, outcomes: Outcomes, measure: Measure, failed: Bool }
-
-pub const any_outcome: Outcomes = 0b111
 
 spec fn share_of(sighting: Sighting, outcome: Int, outcomes: Outcomes) -> Int {
   require 0 <= outcome < 3

@@ -181,7 +181,7 @@ test "a lead among the sampled runs is withheld just if the missed runs could ca
   expect evidence.blame(100, one_in(2, 800, 0)) == evidence.rise(100)
 }
 
-test "blame is as it was if no run sampled the site twice, however many missed it" {
+test "no blame is withheld if no run sampled the site twice, however many missed it" {
   evidence = sampled_once((10, 0), (0, 10))
   expect evidence.blame(100, one_in(1000, 1_000_000, 0)) is not none
 }

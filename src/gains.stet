@@ -5,7 +5,7 @@
 // of those numbers of runs, so that nothing is rounded.
 import ./conditions { Condition }
 import ./evidence { Split }
-import ./pool { Run, sampled_site, saw_true }
+import ./pool { RunIndex, sampled_site, saw_true }
 import ./report { Report }
 
 // Of some runs, those that sampled a condition's site and those that saw it true.
@@ -14,7 +14,7 @@ pub data Counts { seen: Split, held: Split }
 pub spec fn Counts.has_failures(
   self,
   condition: Condition,
-  failures: [Run],
+  failures: [RunIndex],
   reports: [Report],
 ) -> Bool {
   @seen.failed == failures.count(run => sampled_site(reports, run, condition))
@@ -28,7 +28,7 @@ pub spec fn Counts.has_totals(self, condition: Condition, reports: [Report]) -> 
 
 // Whether these failures are commoner in the runs that saw it true than in all that sampled its
 // site.
-pub spec fn predicts(condition: Condition, failures: [Run], reports: [Report]) -> Bool {
+pub spec fn predicts(condition: Condition, failures: [RunIndex], reports: [Report]) -> Bool {
   opaque
   failures.count(run => saw_true(reports, run, condition))
       * reports.count(report => condition.is_sampled(report))
@@ -36,7 +36,7 @@ pub spec fn predicts(condition: Condition, failures: [Run], reports: [Report]) -
       * reports.count(report => condition.is_seen_true(report))
 }
 
-spec fn gain_at(condition: Condition, failures: [Run], reports: [Report]) -> Int {
+spec fn gain_at(condition: Condition, failures: [RunIndex], reports: [Report]) -> Int {
   opaque
 
   claim result >= 0 and (result > 0) == predicts(condition, failures, reports)
@@ -53,8 +53,8 @@ spec fn gain_at(condition: Condition, failures: [Run], reports: [Report]) -> Int
 pub spec fn leans_to(
   condition: Condition,
   round: Int,
-  explained: [List<Run>],
-  unexplained: [Run],
+  explained: [List<RunIndex>],
+  unexplained: [RunIndex],
   reports: [Report],
 ) -> Bool {
   opaque
@@ -83,8 +83,8 @@ pub type Gains {
 pub spec fn Gains.is_of(
   self,
   condition: Condition,
-  explained: [List<Run>],
-  left: [Run],
+  explained: [List<RunIndex>],
+  left: [RunIndex],
   reports: [Report],
 ) -> Bool {
   opaque
@@ -103,7 +103,7 @@ pub spec fn Gains.is_of(
 }
 
 pub fn Gains.new(batch: Counts) -> Gains {
-  claim every condition: Condition, failing: List<Run>, reports: List<Report> {
+  claim every condition: Condition, failing: List<RunIndex>, reports: List<Report> {
     if batch.has_totals(condition, reports) and batch.has_failures(condition, failing, reports) {
       result.is_of(condition, [], failing, reports)
     }
@@ -119,7 +119,7 @@ fn gain(batch: Counts, seen: Int, held: Int) -> i128 {
 
 // Adds the gain at the next suspect, whose failures are the ones that are no longer `left`.
 pub fn Gains.add_suspect(edit self, left: Counts) {
-  claim every condition: Condition, explained: List<List<Run>>, before: List<Run>, taken: List<Run>, after: List<Run>, reports: List<Report> {
+  claim every condition: Condition, explained: List<List<RunIndex>>, before: List<RunIndex>, taken: List<RunIndex>, after: List<RunIndex>, reports: List<Report> {
     if (old self).is_of(condition, explained, before, reports)
         and is_permutation(taken + after, before)
         and left.has_failures(condition, after, reports) {
@@ -128,7 +128,7 @@ pub fn Gains.add_suspect(edit self, left: Counts) {
   }
 
   next = gain(@batch, @left.seen.failed - left.seen.failed, @left.held.failed - left.held.failed)
-  prove every condition: Condition, before: List<Run>, taken: List<Run>, after: List<Run>, reports: List<Report> {
+  prove every condition: Condition, before: List<RunIndex>, taken: List<RunIndex>, after: List<RunIndex>, reports: List<Report> {
     if @batch.has_totals(condition, reports)
         and @left.has_failures(condition, before, reports)
         and is_permutation(taken + after, before)
@@ -155,7 +155,7 @@ pub fn Gains.add_suspect(edit self, left: Counts) {
 // Returns the suspect that has over half of the gains, if the failures that are left are
 // unexplained.
 pub fn Gains.leaning(self) -> Size? {
-  claim every condition: Condition, round: Size, explained: List<List<Run>>, left: List<Run>, reports: List<Report> {
+  claim every condition: Condition, round: Size, explained: List<List<RunIndex>>, left: List<RunIndex>, reports: List<Report> {
     if @is_of(condition, explained, left, reports) {
       (result == round) == leans_to(condition, round, explained, left, reports)
     }

@@ -7,7 +7,7 @@ import ./report { Report }
 import ./tally { Tally }
 
 // A position in the list of reports.
-pub type Run = Size
+pub type RunIndex = Size
 
 pub spec fn is_failure(reports: [Report], run: Int) -> Bool {
   0 <= run < reports.size and reports[run].crash is not none
@@ -54,8 +54,8 @@ pub spec fn explained_by(
 pub type Pool {
   pub readonly reports: [Report],
   pub readonly blamed: ProofOnly<List<Condition>>,
-  pub readonly failing: List<Run>,
-  passing: List<Run>,
+  pub readonly failing: List<RunIndex>,
+  passing: List<RunIndex>,
   tally: Tally,
 }
   claim @failing == runs_left_by(@blamed, @reports, true)
@@ -66,7 +66,7 @@ pub fn Pool.new(site_count: Size, reports: [Report]) -> Pool {
   claim result.reports == reports and result.blamed == []
   claim result.failing.size == reports.count(report => report.crash is not none)
 
-  var failing = List<Run>(), passing = List<Run>()
+  var failing = List<RunIndex>(), passing = List<RunIndex>()
   for run, report in reports {
     invariant failing == range_list(0, run).filter(other => is_failure(reports, other))
     invariant passing == range_list(0, run).filter(other => not is_failure(reports, other))
@@ -98,7 +98,7 @@ pub fn Pool.runs(self) -> Split {
 //
 // The passing runs go too. If they stayed, the condition's opposite would be true in every failure
 // that's left but in only some passes, and would be blamed for the next bug.
-pub fn Pool.set_aside(edit self, condition: Condition) -> List<Run> {
+pub fn Pool.set_aside(edit self, condition: Condition) -> List<RunIndex> {
   claim @reports == old @reports and @blamed == old @blamed + [condition]
   claim result == (old @failing).filter(run => saw_true(@reports, run, condition))
   claim result == explained_by(condition, old @blamed, @reports)
@@ -127,11 +127,11 @@ spec fn over_runs(figure: Figure, runs: [Int], reports: [Report]) -> Int {
 // Removes the runs in which the condition was seen true from the list and the tally, and returns
 // them.
 fn take_runs(
-  edit runs: List<Run>,
+  edit runs: List<RunIndex>,
   edit tally: Tally,
   reports: [Report],
   condition: Condition,
-) -> List<Run> {
+) -> List<RunIndex> {
   claim result == (old runs).filter(run => saw_true(reports, run, condition))
   claim runs == (old runs).filter(run => not saw_true(reports, run, condition))
   claim is_permutation(result + runs, old runs)
@@ -141,7 +141,7 @@ fn take_runs(
   }
 
   known = parallel.map(runs, run => condition.in_run(reports[run]))
-  var aside = List<Run>(), left = List<Run>()
+  var aside = List<RunIndex>(), left = List<RunIndex>()
   for at, run in runs {
     if known[at] == :seen_true { aside.push(run) } else { left.push(run) }
   }

@@ -17,6 +17,8 @@ pub type Outcome = Int where 0 <= it < 3
 // A set of outcomes, with a bit for each.
 pub type Outcomes = u8 where it < 8
 
+pub const any_outcome: Outcomes = 0b111
+
 // `signs` has the signs of left - right for which the relation holds.
 pub table Relation | symbol: Str | signs: Outcomes {
   less             | "<"         | 0b001

@@ -6,7 +6,7 @@ import ./counting { is_evidence_of }
 import ./evidence { Evidence, Sampling, Split, raises_chance }
 import ./gains { Counts, Gains, leans_to, predicts }
 import ./pool {
-  Pool, Run, explained_are_counted, explained_by, failures_are_counted, is_failure, left_by,
+  Pool, RunIndex, explained_are_counted, explained_by, failures_are_counted, is_failure, left_by,
   runs_left_by, saw_true,
 }
 import ./program { Site }
@@ -14,7 +14,7 @@ import ./report { Report }
 import ./sampler { Period }
 
 // The evidence is from the runs that earlier suspects left.
-pub data Suspect { condition: Condition, evidence: Evidence, rise: Int, failures: List<Run> }
+pub data Suspect { condition: Condition, evidence: Evidence, rise: Int, failures: List<RunIndex> }
 
 // Another condition that predicts a suspect's failures. It's often the cause's other end.
 pub data RunnerUp { condition: Condition, rise: Int }
@@ -27,7 +27,7 @@ pub data Round { deserving: Map<Condition, Int>, withheld: List<Condition> }
 
 pub data Diagnosis {
   suspects: List<Suspect>,
-  unexplained: List<Run>,
+  unexplained: List<RunIndex>,
   rounds: List<Round>,             // one for each suspect, and then the last, which found nothing
   leanings: Map<Condition, Size>,  // the suspect at which a condition has over half of its gains
 }
@@ -39,7 +39,7 @@ pub spec fn blamed(suspects: [Suspect]) -> List<Condition> {
   suspects.map(suspect => suspect.condition)
 }
 
-spec fn explained(suspects: [Suspect]) -> List<List<Run>> {
+spec fn explained(suspects: [Suspect]) -> List<List<RunIndex>> {
   suspects.map(suspect => suspect.failures)
 }
 
@@ -135,8 +135,8 @@ spec fn are_counted(scores: [Score], candidates: [Condition], pool: Pool) -> Boo
 spec fn are_gains_of(
   gains: [Gains],
   candidates: [Condition],
-  explained: [List<Run>],
-  left: [Run],
+  explained: [List<RunIndex>],
+  left: [RunIndex],
   reports: [Report],
 ) -> Bool {
   opaque
@@ -312,7 +312,7 @@ fn first_gains(scores: [Score]) -> List<Gains> {
 
 // The scores are those of the round after the suspect's.
 fn add_suspect(edit gains: List<Gains>, scores: [Score]) {
-  claim every candidates: List<Condition>, explained: List<List<Run>>, before: List<Run>, taken: List<Run>, pool: Pool {
+  claim every candidates: List<Condition>, explained: List<List<RunIndex>>, before: List<RunIndex>, taken: List<RunIndex>, pool: Pool {
     if are_gains_of(old gains, candidates, explained, before, pool.reports)
         and is_permutation(taken + pool.failing, before)
         and are_counted(scores, candidates, pool) {
@@ -324,7 +324,7 @@ fn add_suspect(edit gains: List<Gains>, scores: [Score]) {
 }
 
 fn leanings_of(candidates: [Condition], gains: [Gains]) -> Map<Condition, Size> {
-  claim every condition: Condition, round: Size, explained: List<List<Run>>, left: List<Run>, reports: List<Report> {
+  claim every condition: Condition, round: Size, explained: List<List<RunIndex>>, left: List<RunIndex>, reports: List<Report> {
     if are_gains_of(gains, candidates, explained, left, reports) {
       (result.get(condition) == round)
         == (candidates.has(condition) and leans_to(condition, round, explained, left, reports))
@@ -333,7 +333,7 @@ fn leanings_of(candidates: [Condition], gains: [Gains]) -> Map<Condition, Size> 
 
   var leanings = Map<Condition, Size>()
   for at, condition in candidates {
-    invariant every each: Condition, round: Size, explained: List<List<Run>>, left: List<Run>, reports: List<Report> {
+    invariant every each: Condition, round: Size, explained: List<List<RunIndex>>, left: List<RunIndex>, reports: List<Report> {
       if are_gains_of(gains, candidates, explained, left, reports) {
         (leanings.get(each) == round)
           == (candidates[..at].has(each) and leans_to(each, round, explained, left, reports))

@@ -1,4 +1,4 @@
-import ./model { plain_evidence, plain_missed }
+import ./model { Run, plain_evidence, plain_missed }
 import ./program { Outcome }
 
 const three_sites: List<Site> = [
@@ -7,12 +7,12 @@ const three_sites: List<Site> = [
   Site { kind: :returned, line: 3, function: "main", text: "f()" },
 ]
 
-fn times(count: Size, failed: Bool, samples: [List<Outcome>; 3]) -> List<model.Run> {
-  List.filled(count, model.Run { failed, samples })
+fn times(count: Size, failed: Bool, samples: [List<Outcome>; 3]) -> List<Run> {
+  List.filled(count, Run { failed, samples })
 }
 
 // Returns each suspect with its number of failures, and then the number that are unexplained.
-fn verdict(runs: [model.Run]) -> (List<Text>, Int) {
+fn findings(runs: [Run]) -> (List<Text>, Int) {
   diagnosis = diagnose(three_sites, [1; 3], runs.map(run => run.report()))
   lines = diagnosis.suspects.map(suspect => "{suspect.condition.text}: {suspect.failures.size}")
   (lines, diagnosis.unexplained.size)
@@ -24,7 +24,7 @@ test "a rare bug is found behind a common one, and the common one's echo isn't" 
     + times(20, true, [[0], [0], [0]])
     + times(20, false, [[0], [0], [0]])
     + times(1000, false, [[0], [0], [2]])
-  expect verdict(runs) == (["a is true: 400", "f() returns < 0: 20"], 0)
+  expect findings(runs) == (["a is true: 400", "f() returns < 0: 20"], 0)
 }
 
 test "a runner-up predicts the same bug as its suspect, and not another" {
@@ -43,14 +43,14 @@ test "a failure that didn't sample the suspect stays unexplained" {
   runs = times(30, true, [[1], [], []])
     + times(70, true, [[], [], []])
     + times(900, false, [[0], [], []])
-  expect verdict(runs) == (["a is true: 30"], 70)
+  expect findings(runs) == (["a is true: 30"], 70)
 }
 
 test "code that only failing runs reach isn't blamed" {
   runs = times(50, true, [[], [1], [0]])
     + times(50, true, [[], [0], [0]])
     + times(900, false, [[], [], []])
-  expect verdict(runs) == ([], 100)
+  expect findings(runs) == ([], 100)
 }
 
 test "a suspect's opposite isn't blamed for failures that have nothing to do with it" {
@@ -58,7 +58,7 @@ test "a suspect's opposite isn't blamed for failures that have nothing to do wit
     + times(2500, false, [[1], [], []])
     + times(500, true, [[0], [], []])
     + times(4500, false, [[0], [], []])
-  expect verdict(runs) == (["a is true: 2500"], 500)
+  expect findings(runs) == (["a is true: 2500"], 500)
 }
 
 test "a tie goes to the earlier line, and a failure with two causes is counted once" {
@@ -66,7 +66,7 @@ test "a tie goes to the earlier line, and a failure with two causes is counted o
     + times(50, true, [[0], [1], []])
     + times(10, true, [[1], [1], []])
     + times(900, false, [[0], [0], []])
-  expect verdict(runs) == (["a is true: 60", "b is true: 50"], 0)
+  expect findings(runs) == (["a is true: 60", "b is true: 50"], 0)
 }
 
 test "each round keeps what deserved blame in it, and what had its blame withheld" {
@@ -83,27 +83,27 @@ test "each round keeps what deserved blame in it, and what had its blame withhel
 }
 
 test "with no runs, no failures or no passes, there are no suspects" {
-  expect verdict([]) == ([], 0)
-  expect verdict(times(50, false, [[0], [], []]) + times(50, false, [[1], [], []])) == ([], 0)
-  expect verdict(times(50, true, [[0], [], []]) + times(50, true, [[1], [], []])) == ([], 100)
+  expect findings([]) == ([], 0)
+  expect findings(times(50, false, [[0], [], []]) + times(50, false, [[1], [], []])) == ([], 0)
+  expect findings(times(50, true, [[0], [], []]) + times(50, true, [[1], [], []])) == ([], 100)
 }
 
 // Each run is repeated, so that there's often enough evidence for several suspects.
 type Copies = Int where 1 <= it <= 40
-type Groups = List<(model.Run, Copies)> where it.size <= 8
+type Groups = List<(Run, Copies)> where it.size <= 8
 
 // The first two sites have two conditions each, and the third has six.
 fn candidate_count(periods: [Period?]) -> Size {
   [0, 0, 1, 1, 2, 2, 2, 2, 2, 2].count(site => periods[site] is not none)
 }
 
-fn plain_blame(runs: [model.Run], condition: Condition, periods: [Period?]) -> Int? {
+fn plain_blame(runs: [Run], condition: Condition, periods: [Period?]) -> Int? {
   Condition { site, outcomes, .. } = condition
   sampling = Sampling { period: try periods[site], missed: plain_missed(runs, site) }
   plain_evidence(runs, site, outcomes).blame(candidate_count(periods), sampling)
 }
 
-fn plain_round(runs: [model.Run], periods: [Period?]) -> Round {
+fn plain_round(runs: [Run], periods: [Period?]) -> Round {
   candidates = conditions.list(three_sites)
   deserving = Map.of_pairs(
     candidates.filter_map(condition => (condition, try plain_blame(runs, condition, periods)))

@@ -6,8 +6,8 @@ import ./program { Program }
 import ./report { Report }
 import ./sampler { Period, Sampler }
 
-// Runs are done in batches of a fixed size, so that the answer doesn't depend on the core count.
-const batch_runs = 256
+// Runs are done in chunks of a fixed size, so that the answer doesn't depend on the core count.
+const chunk_runs = 256
 
 // The number of runs that are watched in full to choose the periods.
 const pilot_runs = 1000
@@ -56,11 +56,11 @@ pub fn Setup.shares_a_run(self, other: Setup) -> Bool {
 }
 
 // Inputs and countdowns come from different streams, so a run does the same however it's sampled.
-fn simulate_batch(program: Program, periods: [Period?], setup: Setup, batch: Int) -> Simulation {
-  var machine = Machine.new(), sampler = Sampler(periods, random.stream(setup.seed, 2 * batch + 1))
+fn simulate_chunk(program: Program, periods: [Period?], setup: Setup, chunk: Int) -> Simulation {
+  var machine = Machine.new(), sampler = Sampler(periods, random.stream(setup.seed, 2 * chunk + 1))
   var reports = List<Report>(), visits = 0
-  first = batch * batch_runs
-  for run in first..min(first + batch_runs, setup.runs) {
+  first = chunk * chunk_runs
+  for run in first..min(first + chunk_runs, setup.runs) {
     crash = machine.run(program, setup.max_steps, setup.inputs(run), (site, outcome) => {
       visits += 1
       sampler.visit(site, outcome)
@@ -76,17 +76,17 @@ fn simulate_batch(program: Program, periods: [Period?], setup: Setup, batch: Int
 pub fn simulate_runs(program: Program, periods: [Period?], setup: Setup) -> Simulation {
   require periods.size == program.sites.size
 
-  batches = parallel.filled_by(
-    setup.runs.ceil_div(batch_runs),
-    batch => simulate_batch(program, periods, setup, batch),
+  chunks = parallel.filled_by(
+    setup.runs.ceil_div(chunk_runs),
+    chunk => simulate_chunk(program, periods, setup, chunk),
   )
 
   var all = Simulation {}
   all.reports.reserve(setup.runs)
-  for batch in take batches {
-    all.samples += batch.samples
-    all.visits += batch.visits
-    all.reports.append(take batch.reports)
+  for chunk in take chunks {
+    all.samples += chunk.samples
+    all.visits += chunk.visits
+    all.reports.append(take chunk.reports)
   }
 
   all

@@ -3,7 +3,7 @@ import ./conditions { Condition }
 import ./evidence { Split, certainty }
 import ./follow_up { FollowUp }
 import ./machine { Crash }
-import ./pool { Run }
+import ./pool { RunIndex }
 import ./program { Site }
 import ./ranking { Diagnosis, adds_up }
 import ./report { Report }
@@ -68,7 +68,7 @@ fn overview(sites: [Site], simulation: Simulation) -> Text {
 }
 
 // Counts these runs by how they crashed, commonest first.
-fn count_crashes(reports: [Report], failures: [Run]) -> List<MapEntry<Crash, Int>> {
+fn count_crashes(reports: [Report], failures: [RunIndex]) -> List<MapEntry<Crash, Int>> {
   claim result.sum(entry => entry.value) == failures.size
   claim every entry in result {
     entry.value == failures.count(run => reports.get(run)?.crash == entry.key) > 0
@@ -95,7 +95,7 @@ fn count_crashes(reports: [Report], failures: [Run]) -> List<MapEntry<Crash, Int
 
 // Lists how these runs crashed. The ranking never looks at that, so it's a second opinion on
 // whether a suspect stands for one bug.
-fn add_crashes(edit out: Text, reports: [Report], failures: [Run]) {
+fn add_crashes(edit out: Text, reports: [Report], failures: [RunIndex]) {
   claim out.bytes
     == old out.bytes + count_crashes(reports, failures).flat_map(entry => {
       "   {entry.value.with_commas().pad_start(9)}  {ending(entry.key)}\n".bytes

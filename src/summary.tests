@@ -1,7 +1,7 @@
 import random
 import ./evidence { Sampling }
 import ./machine { Fault }
-import ./model { plain_evidence, plain_going_with, plain_missed }
+import ./model { Run, plain_evidence, plain_going_with, plain_missed }
 import ./program { Outcome }
 import ./sampler { Period }
 
@@ -44,9 +44,9 @@ fn expect_crashes(paragraph: Str, heading: Str, runs: [Failures]) {
 }
 
 test "the printed numbers are those of the runs that each heading is about" (bugs: Bugs) {
-  var reports = List.filled(500, model.Run { failed: false, samples: [[0], [0], [2]] }.report())
+  var reports = List.filled(500, Run { failed: false, samples: [[0], [0], [2]] }.report())
   for bug in bugs {
-    sightings = model.Run { failed: true, samples: bug.samples }.report().sightings()
+    sightings = Run { failed: true, samples: bug.samples }.report().sightings()
     reports.grow_by(bug.copies, Report(Crash { fault: bug.fault, line: bug.line }, sightings))
   }
 
@@ -63,9 +63,7 @@ test "the printed numbers are those of the runs that each heading is about" (bug
     )
 
     // The passing runs are never set aside here, since a suspect can't be true in all of them.
-    held = left.filter(
-      bug => model.Run { failed: true, samples: bug.samples }.found_true(site, outcomes)
-    )
+    held = left.filter(bug => Run { failed: true, samples: bug.samples }.found_true(site, outcomes))
     explained = held.sum(bug => bug.copies).with_commas()
     sampled = left.filter(bug => not bug.samples[site].is_empty()).sum(bug => bug.copies)
     expect paragraph.contains(
@@ -89,10 +87,10 @@ test "the printed numbers are those of the runs that each heading is about" (bug
 }
 
 // Some kinds of run are far commoner than others, and any of them may miss a site.
-type Kinds = List<(model.Run, Copies)> where it.size <= 10
+type Kinds = List<(Run, Copies)> where it.size <= 10
 
 // The lines that tie a suspect to other conditions, by a plain count of the runs.
-fn plain_ties(runs: [model.Run], suspects: [Condition], periods: [Period]) -> List<List<Text>> {
+fn plain_ties(runs: [Run], suspects: [Condition], periods: [Period]) -> List<List<Text>> {
   var going = List<(Condition, Int, Int)>()
   for condition in conditions.list(three_sites) {
     Condition { site, outcomes, .. } = condition
@@ -125,7 +123,7 @@ test "each suspect is tied to just the conditions that a plain count of the runs
   kinds: Kinds,
   periods: [Period; 3],
 ) {
-  runs = List.filled(500, model.Run { failed: false, samples: [[0], [0], [2]] })
+  runs = List.filled(500, Run { failed: false, samples: [[0], [0], [2]] })
     + kinds.flat_map(((run, copies)) => List.filled(copies, run))
   reports = runs.map(run => run.report())
   diagnosis = ranking.diagnose(three_sites, periods.map(period => some(period)), reports)
@@ -148,10 +146,10 @@ test "a suspect has the warning just when a plain count of all the runs doesn't 
   seed: u32,
 ) {
   var rng = random.new(seed)
-  var runs = List.filled(500, model.Run { failed: false, samples: [[0], [0], [2]] })
+  var runs = List.filled(500, Run { failed: false, samples: [[0], [0], [2]] })
   for kind in samples {
     for failed in [true, false] {
-      runs.grow_by((1 << rng.below(10)) - 1, model.Run { failed, samples: kind })
+      runs.grow_by((1 << rng.below(10)) - 1, Run { failed, samples: kind })
     }
   }
 
@@ -180,7 +178,7 @@ test "the warning comes below the line that ties a suspect to an earlier one" {
   ]
 
   reports = kinds.flat_map(
-    ((copies, failed, samples)) => List.filled(copies, model.Run { failed, samples }.report())
+    ((copies, failed, samples)) => List.filled(copies, Run { failed, samples }.report())
   )
 
   text =

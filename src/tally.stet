@@ -1,9 +1,9 @@
 // Running totals over a set of reports, from which any condition's evidence can be read.
 import parallel
 import ./conditions { Condition }
-import ./counting { Figure, Measure, is_evidence_of, is_group_of, is_sum, any_outcome }
+import ./counting { Figure, Measure, is_evidence_of, is_group_of, is_sum }
 import ./evidence { Evidence, Group, Split, whole_share }
-import ./program { Outcomes, SiteId }
+import ./program { Outcomes, SiteId, any_outcome }
 import ./report { Report, Sighting }
 
 // The reports are counted in this many parts, side by side.

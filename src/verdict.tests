@@ -1,4 +1,4 @@
-import ./model { plain_evidence, plain_going_with }
+import ./model { Run, plain_evidence, plain_going_with }
 import ./program { Outcome, Site }
 
 const three_sites: List<Site> = [
@@ -8,17 +8,17 @@ const three_sites: List<Site> = [
 ]
 
 // Each run takes just the branches that are named, as in "ac".
-fn times(count: Size, failed: Bool, taken: Str) -> List<model.Run> {
+fn times(count: Size, failed: Bool, taken: Str) -> List<Run> {
   samples: [List<Outcome>; 3] = [
     [Int(taken.has('a'))],
     [Int(taken.has('b'))],
     [Int(taken.has('c'))],
   ]
-  List.filled(count, model.Run { failed, samples })
+  List.filled(count, Run { failed, samples })
 }
 
 // Returns the suspects, and the verdict on "c is true", once 10,000 runs that pass are added.
-fn verdict_on_c(runs: List<model.Run>) -> (List<Text>, Verdict) {
+fn verdict_on_c(runs: List<Run>) -> (List<Text>, Verdict) {
   reports = (runs + times(10_000, false, "")).map(run => run.report())
   diagnosis = ranking.diagnose(three_sites, [1; 3], reports)
   suspects = diagnosis.suspects.map(suspect => suspect.condition.text)
@@ -63,8 +63,9 @@ test "it isn't confirmed by its opposite, or by no runs at all" {
     == (["c is false"], :not_confirmed(Split { passed: 700 }))
 }
 
-// The ticket's words, on every sample of every run. Only the scoring and the suspects are borrowed.
-fn plain_verdict(condition: Condition, suspects: [Condition], runs: [model.Run]) -> Verdict {
+// README.md's table of verdicts, applied to every sample of every run. Only the scoring and the
+// suspects come from the real code.
+fn plain_verdict(condition: Condition, suspects: [Condition], runs: [Run]) -> Verdict {
   Condition { site, outcomes, .. } = condition
   if suspects.find(condition) is some(round) {
     return :confirmed(round, plain_evidence(runs, site, outcomes).rise(6) is none)
