@@ -1,9 +1,8 @@
+import ./helpers { group, seen_true }
+
 // The evidence from runs that each took one sample, given as (failed, passed).
 fn sampled_once(when_true: (Size, Size), when_false: (Size, Size)) -> Evidence {
-  seen = Split { failed: when_true.0 + when_false.0, passed: when_true.1 + when_false.1 }
-  held = Split { failed: when_true.0, passed: when_true.1 }
-  share = Split { failed: when_true.0 * whole_share, passed: when_true.1 * whole_share }
-  Evidence { seen, held, share, groups: [Group { samples: 1, seen, held }] }
+  seen_true(1, [group(1, (when_true.0 + when_false.0, when_true.1 + when_false.1), when_true)])
 }
 
 fn points(evidence: Evidence) -> F64 { 100.0 * F64(evidence.rise(100) else 0) / F64(certainty) }
@@ -36,8 +35,8 @@ test "the chance of a false alarm, 1 in 100, is shared among the candidates" {
 }
 
 test "trying the shorter runs by themselves is paid for" {
-  short = Group { samples: 1, seen: Split { failed: 10, passed: 10 }, held: Split { failed: 10 } }
-  long = Group { samples: 2, seen: Split { failed: 5, passed: 5 }, held: Split {} }
+  short = group(1, (10, 10), (10, 0))
+  long = group(2, (5, 5), (0, 0))
   expect excess_over_chances([short]).is_near(20.0 * F64(2).ln(), 1e-9)
   expect excess_over_chances([short, long]).is_near(19.0 * F64(2).ln(), 1e-9)
 }
@@ -77,24 +76,15 @@ test "the rise is never more than the plain estimate" (a: u32, b: u32, c: u32, d
 
 test "more chances to be seen true in failing runs earn no blame" {
   // It's true in a tenth of all samples. Failing runs take 50 samples, and passing runs take one.
-  expect Evidence {
-    seen: Split { failed: 1000, passed: 9000 },
-    held: Split { failed: 995, passed: 900 },
-    share: Split { failed: 100 * whole_share, passed: 900 * whole_share },
-    groups: [
-      Group { samples: 1, seen: Split { passed: 9000 }, held: Split { passed: 900 } },
-      Group { samples: 50, seen: Split { failed: 1000 }, held: Split { failed: 995 } },
-    ],
-  }.rise(100) is none
+  runs = seen_true(1, [group(1, (0, 9000), (0, 900)), group(50, (1000, 0), (995, 0))])
+  share = Split { failed: 100 * whole_share, passed: 900 * whole_share }
+  expect Evidence { ..runs, share }.rise(100) is none
 }
 
 // The runs at each number of samples, given as (samples, failed, passed).
 fn chances(runs: [(Size, Size, Size)]) -> F64 {
-  groups = runs.map(((samples, failed, passed)) => {
-    Group { samples, seen: Split { failed, passed }, held: Split {} }
-  })
-
-  extra_chances(groups, Split { failed: runs.sum(run => run.1), passed: runs.sum(run => run.2) })
+  groups = runs.map(((samples, failed, passed)) => group(samples, (failed, passed), (0, 0)))
+  extra_chances(groups, seen_true(1, groups).seen)
 }
 
 test "only longer runs count as extra chances" {
@@ -129,30 +119,6 @@ test "an excess over an allowance is the least that any chance could make it" (
   }
 
   expect least - 0.01 < found < least + 1e-9
-}
-
-// The runs that sampled the site so many times, given as (failed, passed), and those of them that
-// saw the condition true.
-fn group(samples: Size, seen: (Size, Size), held: (Size, Size)) -> Group {
-  Group {
-    samples,
-    seen: Split { failed: seen.0, passed: seen.1 },
-    held: Split { failed: held.0, passed: held.1 },
-  }
-}
-
-// The evidence if each run that saw it true did so this many times, or at every sample that it
-// took.
-fn seen_true(times: Size, take groups: List<Group>) -> Evidence {
-  var seen = Split {}, held = Split {}, share = Split {}
-  for runs in groups {
-    seen.add(runs.seen)
-    held.add(runs.held)
-    part = min(times, runs.samples) * whole_share / runs.samples
-    share.add(Split { failed: runs.held.failed * part, passed: runs.held.passed * part })
-  }
-
-  Evidence { seen, held, share, groups }
 }
 
 fn one_in(period: Period, failed: Size, passed: Size) -> Sampling {

@@ -1,29 +1,19 @@
 // Tries the test of luck on whole rounds of drawn runs, whose loops go round in many ways.
 import random
-import ./machine { Crash }
+import ./helpers { report_of }
 import ./program { Outcomes, Relation, Site, SiteKind }
 import ./ranking { Diagnosis, diagnose }
-import ./report { Report, Sighting }
+import ./report { Report }
 import ./sampler { Period }
 
-// Each of the loop's branches was sampled `visits` times, and `taken` says how often it was taken.
-fn looped(failed: Bool, visits: Int, taken: [Int]) -> Report {
-  crash: Crash? = if failed { Crash { fault: :failed_check, line: 1 } } else { none }
-  sightings = List.filled_by(taken.size, site => Sighting {
-    site: u32(site),
-    counts: [visits - taken[site], taken[site], 0],
-  })
-
-  Report(crash, sightings)
+// Diagnoses a program whose sites have these kinds and periods, and are all called "a".
+fn diagnose_sites(kinds: [SiteKind], periods: [Period], reports: [Report]) -> Diagnosis {
+  sites = kinds.map(kind => Site { kind, line: 1, function: "f", text: "a" })
+  diagnose(sites, periods.map(period => some(period)), reports)
 }
 
-fn diagnose_loop(branches: Size, reports: [Report], period: Period = 1) -> Diagnosis {
-  diagnose(
-    List.filled(branches, Site { kind: :branch, line: 1, function: "f", text: "a" }),
-    List.filled(branches, period),
-    reports,
-  )
-}
+// The samples of a branch that was sampled at every visit.
+fn branch_counts(visits: Int, taken: Int) -> [Size; 3] { [visits - taken, taken, 0] }
 
 type Lengths = same | failing_longer | failing_shorter | spread
 
@@ -66,39 +56,6 @@ fn in_bursts(size: Int, chance: F64, visits: Int, edit rng: random.Rng) -> Int {
   }
 }
 
-test "luck blames an innocent branch in about 1 round in 100 at most, however the loop goes" {
-  set_time_limit(120s)
-  habit = each(Habit.all)
-  lengths = each(Lengths.all)
-  var rng = random.new(1), false_alarms = 0
-  for _ in 0..200 {
-    var reports = List<Report>()
-    for _ in 0..1000 {
-      failed = rng.chance(0.4)
-      visits = lengths.draw(failed, edit rng)
-      reports.push(looped(failed, visits, List.filled_by(20, _ => habit.draw(visits, edit rng))))
-    }
-
-    false_alarms += Int(not diagnose_loop(20, reports).suspects.is_empty())
-  }
-
-  expect false_alarms <= 2
-}
-
-fn sites_of(kinds: [SiteKind]) -> List<Site> {
-  kinds.map(kind => Site { kind, line: 1, function: "f", text: "a" })
-}
-
-// `counts` has each site's samples, which may be none at all.
-fn report_of(failed: Bool, counts: [[Size; 3]]) -> Report {
-  var sightings = List<Sighting>()
-  for site, seen in counts {
-    if seen != [0; 3] { sightings.push(Sighting { site: u32(site), counts: seen }) }
-  }
-
-  Report(if failed { Crash { fault: :failed_check, line: 1 } } else { none }, sightings)
-}
-
 // Returns the samples of an innocent site. A branch is taken by the habit, and a value is zero by
 // the habit, and positive by another draw of it.
 fn Habit.sample(
@@ -118,34 +75,46 @@ fn Habit.sample(
 
 const mixed_kinds: List<SiteKind> = [:returned, :branch, :returned, :branch, :returned, :branch]
 
-// Counts how many of 200 first rounds blame a site, when the sites have these periods.
-fn false_alarms(habit: Habit, lengths: Lengths, periods: [Period; 6]) -> Int {
-  var rng = random.new(2), alarms = 0
+// Counts how many of 200 first rounds blame a site, when the sites have these kinds and periods.
+fn false_alarms(
+  habit: Habit,
+  lengths: Lengths,
+  kinds: [SiteKind],
+  periods: [Period],
+  seed: Int,
+) -> Int {
+  var rng = random.new(seed), alarms = 0
   for _ in 0..200 {
     reports = List.filled_by(1000, _ => {
       failed = rng.chance(0.4)
       visits = lengths.draw(failed, edit rng)
-      report_of(
-        failed,
-        List.filled_by(6, site => habit.sample(mixed_kinds[site], visits, periods[site], edit rng)),
+      counts = List.filled_by(
+        kinds.size,
+        site => habit.sample(kinds[site], visits, periods[site], edit rng),
       )
+      report_of(failed, counts)
     })
 
-    diagnosis = diagnose(sites_of(mixed_kinds), periods.map(period => some(period)), reports)
-    alarms += Int(not diagnosis.suspects.is_empty())
+    alarms += Int(not diagnose_sites(kinds, periods, reports).suspects.is_empty())
   }
 
   alarms
 }
 
+test "luck blames an innocent branch in about 1 round in 100 at most, however the loop goes" {
+  set_time_limit(120s)
+  expect false_alarms(each(Habit.all), each(Lengths.all), [:branch; 20], [1; 20], seed: 1) <= 2
+}
+
 test "luck blames an innocent sign as seldom as a branch" {
   set_time_limit(120s)
-  expect false_alarms(each(Habit.all), each(Lengths.all), [1; 6]) <= 2
+  expect false_alarms(each(Habit.all), each(Lengths.all), mixed_kinds, [1; 6], seed: 2) <= 2
 }
 
 test "sparse sampling adds no false alarms" {
   set_time_limit(120s)
-  expect false_alarms(each(Habit.all), each(Lengths.all), [3, 3, 10, 10, 100, 100]) <= 2
+  periods: List<Period> = [3, 3, 10, 10, 100, 100]
+  expect false_alarms(each(Habit.all), each(Lengths.all), mixed_kinds, periods, seed: 2) <= 2
 }
 
 test "luck blames no more in the round after a real suspect" {
@@ -166,7 +135,7 @@ test "luck blames no more in the round after a real suspect" {
       report_of(failed, counts)
     })
 
-    suspects = diagnose(sites_of(mixed_kinds), [2, 1, 1, 1, 1, 1], reports).suspects
+    suspects = diagnose_sites(mixed_kinds, [2, 1, 1, 1, 1, 1], reports).suspects
     expect (suspects[0].condition.site, suspects[0].condition.text) == (0, "a returns < 0")
     alarms += Int(suspects.size > 1)
   }
@@ -213,10 +182,10 @@ test "a clear cause is found, however long its loop" (shape: Loop, seed: u32) {
     }
 
     caused += Int(failed and is_bad)
-    reports.push(looped(failed, min(visits, max_visits), [Int(is_bad)]))
+    reports.push(report_of(failed, [branch_counts(min(visits, max_visits), Int(is_bad))]))
   }
 
-  suspects = diagnose_loop(1, reports).suspects
+  suspects = diagnose_sites([:branch], [1], reports).suspects
   expect suspects.map(suspect => (suspect.condition.text, suspect.failures.size))
     == [("a is true", caused)]
 }
@@ -254,7 +223,7 @@ test "three clear causes are found in turn, as branches or signs, even if sampli
   }
 
   // A cause of two signs may be named a sign at a time, but nothing harmless is blamed with it.
-  diagnosis = diagnose(sites_of([kind; 3]), [period; 3], reports)
+  diagnosis = diagnose_sites([kind; 3], [period; 3], reports)
   expect diagnosis.suspects.all(suspect => suspect.condition.outcomes & ~bad == 0)
   expect diagnosis.unexplained == missed
 }
@@ -309,7 +278,7 @@ test "a title isn't blamed because failing runs leave its loop early" {
       report_of(failed, counts)
     })
 
-    suspects = diagnose(sites_of([:branch, kind]), [2, period], reports).suspects
+    suspects = diagnose_sites([:branch, kind], [2, period], reports).suspects
     expect suspects.any(suspect => suspect.condition.site == 0) == (caused > 0.0)
     alarms += Int(suspects.any(suspect => suspect.condition.site == 1))
   }
@@ -337,7 +306,7 @@ test "a clear cause is found in a sparsely sampled loop, even cut short or behin
     report_of(failed, [counts])
   })
 
-  suspects = diagnose_loop(1, reports, period).suspects
+  suspects = diagnose_sites([:branch], [period], reports).suspects
   expect suspects.map(suspect => (suspect.condition.text, suspect.failures.size))
     == [("a is true", caught)]
 }
@@ -364,7 +333,7 @@ test "a flag isn't blamed for changing how long the failing runs or the passing 
     })
 
     // "This isn't a title" tests the loop's counter, and really is truer of longer runs.
-    first = diagnose(sites_of([kind]), [period], reports).suspects.first() else continue
+    first = diagnose_sites([kind], [period], reports).suspects.first() else continue
     alarms += Int(is_steady or first.condition.outcomes & 0b001 == 0)
   }
 
@@ -386,7 +355,7 @@ test "a flag that does cause failures is found, however it changes the runs' len
     report_of(failed, [sample_visits(special, visits - special, period, edit rng)])
   })
 
-  suspects = diagnose_loop(1, reports, period).suspects
+  suspects = diagnose_sites([:branch], [period], reports).suspects
   expect suspects.map(suspect => suspect.condition.text) == ["a is true"]
 }
 
@@ -442,7 +411,7 @@ test "a cause that only harms long runs is found, as a branch or a sign, if samp
     report_of(failed, [counts])
   })
 
-  suspects = diagnose(sites_of([kind]), [period], reports).suspects
+  suspects = diagnose_sites([kind], [period], reports).suspects
   expect suspects.first().map(suspect => (suspect.condition.outcomes, suspect.failures.size))
     == (u8(1 << harmful), caught)
 }
@@ -467,7 +436,7 @@ test "nothing is blamed because failing runs are a little longer than the longes
       report_of(failed, [habit.sample(kind, visits, period, edit rng)])
     })
 
-    alarms += Int(not diagnose(sites_of([kind]), [period], reports).suspects.is_empty())
+    alarms += Int(not diagnose_sites([kind], [period], reports).suspects.is_empty())
   }
 
   expect alarms <= 2
@@ -479,8 +448,9 @@ test "what's true at a header and in a late round isn't blamed if runs that get 
   var rng = random.new(10)
   reports = List.filled_by(50_000, _ => {
     visits = if rng.chance(0.7) { 2 } else { one_of([shorter, shorter, 100], edit rng) }
-    looped(visits == 100 and rng.chance(0.5), visits, [Int(rng.chance(0.3)) + Int(visits >= 90)])
+    failed = visits == 100 and rng.chance(0.5)
+    report_of(failed, [branch_counts(visits, Int(rng.chance(0.3)) + Int(visits >= 90))])
   })
 
-  expect diagnose_loop(1, reports).suspects.is_empty()
+  expect diagnose_sites([:branch], [1], reports).suspects.is_empty()
 }

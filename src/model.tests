@@ -1,22 +1,23 @@
 // A slow, plain account of the evidence, which works on every sample and never on a packed report.
+import arrays
 import ./conditions { Condition }
 import ./evidence { Evidence, Group, Split }
-import ./machine { Crash }
+import ./helpers { report_of }
 import ./program { Outcome, Outcomes }
-import ./report { Report, Sighting }
+import ./report { Report }
 
 // `samples` has the outcomes that were sampled at each site.
 pub data Run { failed: Bool, samples: [List<Outcome>; 3] }
 
-pub fn Run.report(self) -> Report {
-  var sightings = List<Sighting>()
-  for site, seen in @samples {
-    if seen.is_empty() { continue }
-    counts: [Size; 3] = [seen.count(o => o == 0), seen.count(o => o == 1), seen.count(o => o == 2)]
-    sightings.push(Sighting { site: u32(site), counts })
-  }
+pub fn times(count: Size, failed: Bool, samples: [List<Outcome>; 3]) -> List<Run> {
+  List.filled(count, Run { failed, samples })
+}
 
-  Report(if @failed { Crash { fault: :failed_check, line: 1 } } else { none }, sightings)
+pub fn Run.report(self) -> Report {
+  report_of(
+    @failed,
+    @samples.map(seen => arrays.map([0, 1, 2], o => seen.count(each => each == o))),
+  )
 }
 
 pub fn Run.found_true(self, site: Int, outcomes: Outcomes) -> Bool {

@@ -1,15 +1,5 @@
-import ./model { Run, plain_evidence, plain_missed }
-import ./program { Outcome }
-
-const three_sites: List<Site> = [
-  Site { kind: :branch, line: 1, function: "main", text: "a" },
-  Site { kind: :branch, line: 2, function: "main", text: "b" },
-  Site { kind: :returned, line: 3, function: "main", text: "f()" },
-]
-
-fn times(count: Size, failed: Bool, samples: [List<Outcome>; 3]) -> List<Run> {
-  List.filled(count, Run { failed, samples })
-}
+import ./helpers { three_sites }
+import ./model { Run, plain_evidence, plain_missed, times }
 
 // Returns each suspect with its number of failures, and then the number that are unexplained.
 fn findings(runs: [Run]) -> (List<Text>, Int) {

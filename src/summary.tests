@@ -1,15 +1,10 @@
 import random
 import ./evidence { Sampling }
+import ./helpers { three_sites }
 import ./machine { Fault }
-import ./model { Run, plain_evidence, plain_going_with, plain_missed }
+import ./model { Run, plain_evidence, plain_going_with, plain_missed, times }
 import ./program { Outcome }
 import ./sampler { Period }
-
-const three_sites: List<Site> = [
-  Site { kind: :branch, line: 1, function: "main", text: "a" },
-  Site { kind: :branch, line: 2, function: "main", text: "b" },
-  Site { kind: :returned, line: 3, function: "main", text: "f()" },
-]
 
 // With only two lines, different runs often crash alike.
 type Line = Int where 1 <= it <= 2
@@ -123,8 +118,8 @@ test "each suspect is tied to just the conditions that a plain count of the runs
   kinds: Kinds,
   periods: [Period; 3],
 ) {
-  runs = List.filled(500, Run { failed: false, samples: [[0], [0], [2]] })
-    + kinds.flat_map(((run, copies)) => List.filled(copies, run))
+  runs =
+    times(500, false, [[0], [0], [2]]) + kinds.flat_map(((run, copies)) => List.filled(copies, run))
   reports = runs.map(run => run.report())
   diagnosis = ranking.diagnose(three_sites, periods.map(period => some(period)), reports)
   suspects = diagnosis.suspects.map(suspect => suspect.condition)
@@ -146,7 +141,7 @@ test "a suspect has the warning just when a plain count of all the runs doesn't 
   seed: u32,
 ) {
   var rng = random.new(seed)
-  var runs = List.filled(500, Run { failed: false, samples: [[0], [0], [2]] })
+  var runs = times(500, false, [[0], [0], [2]])
   for kind in samples {
     for failed in [true, false] {
       runs.grow_by((1 << rng.below(10)) - 1, Run { failed, samples: kind })
@@ -168,19 +163,13 @@ test "a suspect has the warning just when a plain count of all the runs doesn't 
 
 test "the warning comes below the line that ties a suspect to an earlier one" {
   // `f() < 0` is a sign of b's bug, and a's bug is so common that it hides that sign at first.
-  kinds: List<(Size, Bool, [List<Outcome>; 3])> = [
-    (20_000, true, [[1], [0], [2]]),
-    (500, true, [[0], [1], [0]]),
-    (100, true, [[0], [0], [0]]),
-    (1000, false, [[0], [0], [0]]),
-    (200, false, [[0], [1], [2]]),
-    (10_000, false, [[0], [0], [2]]),
-  ]
-
-  reports = kinds.flat_map(
-    ((copies, failed, samples)) => List.filled(copies, Run { failed, samples }.report())
-  )
-
+  runs = times(20_000, true, [[1], [0], [2]])
+    + times(500, true, [[0], [1], [0]])
+    + times(100, true, [[0], [0], [0]])
+    + times(1000, false, [[0], [0], [0]])
+    + times(200, false, [[0], [1], [2]])
+    + times(10_000, false, [[0], [0], [2]])
+  reports = runs.map(run => run.report())
   text =
     describe(three_sites, Simulation { reports }, ranking.diagnose(three_sites, [1; 3], reports))
   expect text.contains(
