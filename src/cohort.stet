@@ -1,9 +1,13 @@
 // Estimates how many runs reached a site, from those that sampled it.
 import ./sampler { Period }
+import ./statistics { Proportion }
 
 // Some of the runs that sampled a site, and how many of them did so just once and just twice.
 // `missed` is how many runs have no sample of it, so no more can have skipped all of their visits.
 pub data Cohort { runs: Size, once: Size, twice: Size, period: Period, missed: Size }
+
+// The part of the runs that took just one sample, which is larger among shorter runs.
+pub fn Cohort.lone_samples(self) -> Proportion { Proportion(@once, @runs) }
 
 // Of runs that make n visits, (period - 1) / n miss the site for each that samples it once.
 fn Cohort.reached(self, visits: F64) -> Int {

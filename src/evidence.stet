@@ -1,6 +1,7 @@
 // Decides whether a condition deserves blame, and how much.
 import ./cohort { Cohort }
 import ./sampler { Period }
+import ./statistics { Proportion, Tries, caution, surprise }
 
 // Shares are counted in whole numbers, so that taking a run away exactly undoes adding it.
 pub const whole_share = 1 << 20
@@ -11,9 +12,6 @@ pub const certainty = 1_000_000_000
 // Roughly the most that the chance may be, in each round, of blaming any innocent condition.
 const false_alarm_chance = 0.01
 
-// The standard deviations by which an estimate is moved toward innocence.
-const caution = 2.0
-
 pub data Split { failed: Size = 0, passed: Size = 0 }
 
 type Side = failing | passing
@@ -23,6 +21,8 @@ fn Split.on(self, side: Side) -> Size {
 }
 
 pub fn Split.total(self) -> Int { @failed + @passed }
+
+pub fn Split.failure_rate(self) -> Proportion { Proportion(@failed, @total()) }
 
 pub fn Split.add(edit self, other: Split) {
   @failed += other.failed
@@ -88,7 +88,7 @@ pub fn Evidence.rise(self, candidates: Size) -> Int? {
   // The rise is the gap between the runs in which it held and the others that saw it, scaled by the
   // others' part of the whole. Those two groups are independent, so each can have its own margin.
   others = @seen.without(@held)
-  gap = @held.chance_of_failure(-caution) - others.chance_of_failure(caution)
+  gap = @held.failure_rate().bound(-caution) - others.failure_rate().bound(caution)
   estimate = gap * F64(others.total()) / F64(@seen.total())
   rise = (estimate * F64(certainty)).floor().to_int() else panic("neither group is empty")
   if @is_material(rise) { rise } else { none }
@@ -102,14 +102,13 @@ fn Evidence.is_material(self, rise: Int) -> Bool {
   rise >= certainty / 100 or 10 * i128(rise) * @seen.total() >= i128(@seen.failed) * certainty
 }
 
-// Returns the end of Wilson's interval that's this many standard deviations above the estimate.
-fn Split.chance_of_failure(self, deviations: F64) -> F64 {
-  (failed, runs, square) = (F64(@failed), F64(@total()), deviations * deviations)
-  spread = (failed * F64(@passed) / runs + square / 4.0).sqrt()
-  (failed + square / 2.0 + deviations * spread) / (runs + square)
-}
-
 fn surprise_needed(candidates: Size) -> F64 { (F64(candidates) / false_alarm_chance).ln() }
+
+// Returns the surprise of `held` being over `allowance` times as large a part of the failing runs
+// in `seen` as of the passing ones.
+fn surprise_of_lead(held: Split, seen: Split, allowance: F64 = 1.0) -> F64 {
+  surprise(Proportion(held.failed, seen.failed), Proportion(held.passed, seen.passed), allowance)
+}
 
 // Whether the condition's showing in failing runs is too great to put down to luck.
 //
@@ -120,11 +119,18 @@ fn surprise_needed(candidates: Size) -> F64 { (F64(candidates) / false_alarm_cha
 //
 // The period only weakens the last of those, as samples are then a rough measure of a run's length.
 fn Evidence.is_beyond_luck(self, candidates: Size, period: Period) -> Bool {
-  if may_be_luck(excess(@held, 1, @seen), candidates) { return false }
+  if may_be_luck(surprise_of_lead(@held, @seen), candidates) { return false }
   needed = surprise_needed(candidates)
-  excess(@share, whole_share, @seen) >= needed
-    or excess_over_chances(@groups) >= needed
-    or excess_over_peers(@groups, period) >= needed
+  @surprise_of_share() >= needed
+    or surprise_over_chances(@groups) >= needed
+    or surprise_over_peers(@groups, period) >= needed
+}
+
+// Compares the part of each run's samples that found it true, which extra chances don't raise.
+fn Evidence.surprise_of_share(self) -> F64 { surprise(@share_on(:failing), @share_on(:passing)) }
+
+fn Evidence.share_on(self, side: Side) -> Proportion {
+  Proportion { hits: F64(@share.on(side)) / F64(whole_share), trials: F64(@seen.on(side)) }
 }
 
 // Compares the runs in which it held, allowing for the failing runs' extra chances. A run counts in
@@ -132,19 +138,18 @@ fn Evidence.is_beyond_luck(self, candidates: Size, period: Period) -> Bool {
 //
 // A few very long runs, such as another bug's hangs, would need an allowance that hides any cause.
 // So it tries the runs with under 2 samples, under 4, under 8 and so on, and pays for each try.
-fn excess_over_chances(groups: [Group]) -> F64 {
-  var seen = Split {}, held = Split {}, best = 0.0, tries = 0
+fn surprise_over_chances(groups: [Group]) -> F64 {
+  var seen = Split {}, held = Split {}, tries = Tries()
   for at, group in groups {
     seen.add(group.seen)
     held.add(group.held)
     next = groups.get(at + 1)
     if next?.samples.bit_width() == group.samples.bit_width() { continue }
     if seen.failed == 0 or seen.passed == 0 { continue }
-    best = max(best, excess(held, 1, seen, extra_chances(groups[..at + 1], seen)))
-    tries += 1
+    tries.add(surprise_of_lead(held, seen, extra_chances(groups[..at + 1], seen)))
   }
 
-  best - F64(max(tries, 1)).ln()
+  tries.surprise()
 }
 
 // Returns how many times as often an innocent condition could hold in the failing runs as in the
@@ -175,8 +180,8 @@ fn extra_chances(groups: [Group], seen: Split) -> F64 {
 // If a cause only harms long runs, it's as common as ever in the short ones, and the allowance for
 // being longer than those would hide it. So this leaves out the runs below each band in turn, and
 // those over twice as long as the shortest passing run that remains. It pays for each try.
-fn excess_over_peers(groups: [Group], period: Period) -> F64 {
-  var best = 0.0, tries = 0, start = 0
+fn surprise_over_peers(groups: [Group], period: Period) -> F64 {
+  var tries = Tries(), start = 0
   for band in bands_of(groups) {
     rest = groups[start..]
     start += band.size
@@ -186,11 +191,10 @@ fn excess_over_peers(groups: [Group], period: Period) -> F64 {
     if seen.failed == 0 { continue }
     allowance = max(extra_chances(rest[..size], seen), growth(rest[..size]))
       * leeway(rest, size, :failing, period) * leeway(rest, size, :passing, period)
-    best = max(best, excess(held, 1, seen, allowance))
-    tries += 1
+    tries.add(surprise_of_lead(held, seen, allowance))
   }
 
-  best - F64(max(tries, 1)).ln()
+  tries.surprise()
 }
 
 // Splits the groups into bands, whose runs have at most an eighth more samples than their shortest.
@@ -229,9 +233,7 @@ fn growth(groups: [Group]) -> F64 {
     unmatched += seen.failed
     if seen.passed == 0 { continue }
 
-    // `chance_of_failure` gives the first count's part of the two.
-    peers = Split { failed: held.passed, passed: seen.passed - held.passed }
-    chance = peers.chance_of_failure(-caution)
+    chance = Proportion(held.passed, seen.passed).bound(-caution)
     expected += F64(unmatched) * chance
     unmatched = 0
   }
@@ -263,14 +265,14 @@ fn leeway(groups: [Group], size: Size, side: Side, period: Period) -> F64 {
 // sample.
 fn Evidence.may_be_early_exit(self, candidates: Size, sampling: Sampling) -> Bool {
   if @recurs(:passing) { return false }
-  lead = max(excess(@held, 1, @reached(sampling)), @excess_without_lone_samples())
-  may_be_luck(lead, candidates)
+  with_missed_runs = surprise_of_lead(@held, @reached(sampling))
+  may_be_luck(max(with_missed_runs, @surprise_without_lone_samples()), candidates)
 }
 
 // Of a condition and its opposite, only one can have the larger share. So a lead in runs, which has
 // to come with one, has half as many candidates to guard against.
-fn may_be_luck(lead: F64, candidates: Size) -> Bool {
-  lead + F64(2).ln() < surprise_needed(candidates)
+fn may_be_luck(lead_surprise: F64, candidates: Size) -> Bool {
+  lead_surprise + F64(2).ln() < surprise_needed(candidates)
 }
 
 // Whether this side's runs that saw it true also did so at over a tenth of their other samples.
@@ -310,13 +312,13 @@ fn Evidence.reached(self, sampling: Sampling) -> Split {
 //
 // A title could bring more visits with it, and so more second samples. So if the failing runs took
 // fewer further samples than the passing ones, their lead has to be that many times greater.
-fn Evidence.excess_without_lone_samples(self) -> F64 {
+fn Evidence.surprise_without_lone_samples(self) -> F64 {
   hits = @held.without(@group_of(1).held)
   if hits.failed == 0 { return 0.0 }
 
   in_failed = F64(@groups.sum(group => (group.samples - 1) * group.seen.failed)) / F64(@seen.failed)
   in_passed = F64(@groups.sum(group => (group.samples - 1) * group.seen.passed)) / F64(@seen.passed)
-  excess(hits, 1, @seen, max(1.0, in_passed / in_failed))
+  surprise_of_lead(hits, @seen, max(1.0, in_passed / in_failed))
 }
 
 // Whether the condition's lead could come just from short runs missing its site.
@@ -341,42 +343,15 @@ fn Evidence.may_be_uneven_sampling(self, candidates: Size, sampling: Sampling) -
   if bias <= 1.0 { return false }
   others = (F64(@seen.passed - @held.passed) / bias).floor().to_int() else panic("it's finite")
   fair = Split { failed: @seen.failed, passed: @held.passed + others }
-  may_be_luck(excess(@held, 1, fair), candidates)
+  may_be_luck(surprise_of_lead(@held, fair), candidates)
 }
 
 // Returns how many times as likely the second cohort's runs were to sample the site as the first's.
 // If both are equally long, the errors in their estimates cancel, so the first only needs a margin
 // if its lone samples show that it's shorter.
 fn undercount(first: Cohort, second: Cohort) -> F64 {
-  // `excess` asks whether the first of two sets of runs has more hits.
-  lone = Split { failed: first.once, passed: second.once }
   is_shorter =
-    excess(lone, 1, Split { failed: first.runs, passed: second.runs }) >= surprise_needed(1)
+    surprise(first.lone_samples(), second.lone_samples()) >= surprise_needed(candidates: 1)
   reached = if is_shorter { first.reached_with_margin(caution) } else { first.fewest_reached() }
   first.per_run(reached) / second.per_run(second.fewest_reached())
-}
-
-// Returns how strongly the hits show that a failing run is more than `allowance` times as likely to
-// have one as a passing run. That's the logarithm of a likelihood ratio (half of a G-test's
-// statistic), or 0 if they don't. A whole hit counts as `unit`.
-fn excess(hits: Split, unit: Int, runs: Split, allowance: F64 = 1.0) -> F64 {
-  (failed, passed) = (F64(runs.failed), F64(runs.passed))
-  (in_failed, in_passed) = (F64(hits.failed) / F64(unit), F64(hits.passed) / F64(unit))
-  if in_failed * passed <= allowance * in_passed * failed { return 0.0 }
-
-  // The passing runs' likeliest chance, if the failing runs' is just `allowance` times that, is a
-  // quadratic's smaller root (Miettinen and Nurminen, 1985). This form of it doesn't cancel.
-  (left, right) = (allowance * (failed + in_passed), passed + in_failed)
-  misses = (failed - in_failed) * (passed - in_passed)
-  root = ((left - right).powi(2) + 4.0 * allowance * misses).sqrt()
-  chance = 2.0 * (in_failed + in_passed) / (left + right + root)
-  divergence(in_failed, failed, allowance * chance) + divergence(in_passed, passed, chance)
-}
-
-fn divergence(hits: F64, runs: F64, chance: F64) -> F64 {
-  log_ratio(hits, runs * chance) + log_ratio(runs - hits, runs * (1.0 - chance))
-}
-
-fn log_ratio(observed: F64, expected: F64) -> F64 {
-  if observed > 0.0 { observed * (observed / expected).ln() } else { 0.0 }
 }

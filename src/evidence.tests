@@ -7,14 +7,8 @@ fn sampled_once(when_true: (Size, Size), when_false: (Size, Size)) -> Evidence {
 
 fn points(evidence: Evidence) -> F64 { 100.0 * F64(evidence.rise(100) else 0) / F64(certainty) }
 
-test "the statistics match figures worked out separately" {
-  // Wilson's 95% interval for 81 of 263, from Newcombe (1998).
-  expect Split { failed: 81, passed: 182 }.chance_of_failure(-1.96).is_near(0.2553, 0.0001)
-  expect Split { failed: 81, passed: 182 }.chance_of_failure(1.96).is_near(0.3662, 0.0001)
-
-  // Two groups of ten that are wholly apart have a likelihood ratio of 2^20.
-  apart = sampled_once((10, 0), (0, 10))
-  expect excess(apart.share, whole_share, apart.seen).is_near(20.0 * F64(2).ln(), 1e-9)
+test "a share's surprise counts a run that's true at every sample as one hit" {
+  expect sampled_once((10, 0), (0, 10)).surprise_of_share().is_near(20.0 * F64(2).ln(), 1e-9)
 }
 
 test "with plenty of runs, the rise is the chance when true less the chance when seen" {
@@ -37,8 +31,8 @@ test "the chance of a false alarm, 1 in 100, is shared among the candidates" {
 test "trying the shorter runs by themselves is paid for" {
   short = group(1, (10, 10), (10, 0))
   long = group(2, (5, 5), (0, 0))
-  expect excess_over_chances([short]).is_near(20.0 * F64(2).ln(), 1e-9)
-  expect excess_over_chances([short, long]).is_near(19.0 * F64(2).ln(), 1e-9)
+  expect surprise_over_chances([short]).is_near(20.0 * F64(2).ln(), 1e-9)
+  expect surprise_over_chances([short, long]).is_near(19.0 * F64(2).ln(), 1e-9)
 }
 
 test "990 failures in 1,000 runs outrank 5 in 5" {
@@ -94,31 +88,6 @@ test "only longer runs count as extra chances" {
 
   // The passing runs have more samples on average, but an average of only 1.99 of the first 100.
   expect chances([(1, 0, 99), (100, 10, 0), (1_000_000, 0, 1)]).is_near(100.0 / 1.99, 1e-9)
-}
-
-test "an excess over an allowance is the least that any chance could make it" (
-  failed: (u8, u8),
-  passed: (u8, u8),
-  extra: u8,
-) {
-  hits = Split { failed: failed.0, passed: passed.0 }
-  runs = Split { failed: hits.failed + failed.1 + 1, passed: hits.passed + passed.1 + 1 }
-  allowance = 1.0 + F64(extra) / 8.0
-  found = excess(hits, 1, runs, allowance)
-  if F64(hits.failed * runs.passed) <= allowance * F64(hits.passed * runs.failed) {
-    expect found == 0.0
-    return
-  }
-
-  var least = F64.infinity()
-  for step in 1..10_000 {
-    chance = F64(step) / 10_000.0
-    in_failed = divergence(F64(hits.failed), F64(runs.failed), chance)
-    least =
-      min(least, in_failed + divergence(F64(hits.passed), F64(runs.passed), chance / allowance))
-  }
-
-  expect least - 0.01 < found < least + 1e-9
 }
 
 fn one_in(period: Period, failed: Size, passed: Size) -> Sampling {
@@ -194,8 +163,8 @@ test "passing runs clear the length if they're at least half as long as the fail
 test "each try at runs of about the same length is paid for" {
   short = group(10, (10, 10), (10, 0))
   long = group(100, (5, 5), (0, 0))
-  expect excess_over_peers([short], 1).is_near(20.0 * F64(2).ln(), 1e-9)
-  expect excess_over_peers([short, long], 1).is_near(19.0 * F64(2).ln(), 1e-9)
+  expect surprise_over_peers([short], 1).is_near(20.0 * F64(2).ln(), 1e-9)
+  expect surprise_over_peers([short, long], 1).is_near(19.0 * F64(2).ln(), 1e-9)
 }
 
 test "the leeway matches runs whose length is known" {
