@@ -3,7 +3,7 @@
 import parallel
 import ./conditions { Condition }
 import ./counting { is_evidence_of }
-import ./evidence { Evidence, Sampling, Split, raises_chance }
+import ./evidence { Evidence, Split, raises_chance }
 import ./gains { Counts, Gains, leans_to, predicts }
 import ./pool {
   Pool, RunIndex, explained_are_counted, explained_by, failures_are_counted, is_failure, left_by,
@@ -12,6 +12,8 @@ import ./pool {
 import ./program { Site }
 import ./report { Report }
 import ./sampler { Period }
+import ./scoring
+import ./withholding { Sampling }
 
 // The evidence is from the runs that earlier suspects left.
 pub data Suspect { condition: Condition, evidence: Evidence, rise: Int, failures: List<RunIndex> }
@@ -82,7 +84,7 @@ spec fn has_rise(
   opaque
   every evidence: Evidence {
     if is_evidence_of(evidence, reports, condition) {
-      evidence.blame(candidates, sampling_of(condition, periods, reports)) == rise
+      scoring.blame(evidence, candidates, sampling_of(condition, periods, reports)) == rise
     }
   }
 }
@@ -97,7 +99,7 @@ pub spec fn deserves_blame(
   opaque
   any evidence: Evidence {
     is_evidence_of(evidence, reports, condition)
-      and evidence.blame(candidates, sampling_of(condition, periods, reports)) is not none
+      and scoring.blame(evidence, candidates, sampling_of(condition, periods, reports)) is not none
   }
 }
 
@@ -105,7 +107,7 @@ pub spec fn deserves_blame(
 spec fn looks_guilty(condition: Condition, candidates: Size, reports: [Report]) -> Bool {
   opaque
   any evidence: Evidence {
-    is_evidence_of(evidence, reports, condition) and evidence.rise(candidates) is not none
+    is_evidence_of(evidence, reports, condition) and scoring.rise(evidence, candidates) is not none
   }
 }
 
@@ -178,7 +180,7 @@ spec fn is_best(
     and every at, other in candidates {
       every evidence: Evidence {
         if is_evidence_of(evidence, reports, other)
-            and evidence.blame(candidates.size, sampling_of(other, periods, reports))
+            and scoring.blame(evidence, candidates.size, sampling_of(other, periods, reports))
               is some(rise) {
           rise < suspect.rise
             or (rise == suspect.rise and candidates[..at + 1].has(suspect.condition))
@@ -253,8 +255,8 @@ fn score_of(pool: Pool, condition: Condition, candidates: Size, periods: [Period
   proof counting.counts_runs(evidence, pool.left(), condition)
   proof failures_are_counted(condition, pool.blamed, pool.reports)
   prove sampling == sampling_of(condition, periods, pool.left())
-  rise = evidence.blame(candidates, sampling)
-  is_withheld = rise is none and evidence.rise(candidates) is not none
+  rise = scoring.blame(evidence, candidates, sampling)
+  is_withheld = rise is none and scoring.rise(evidence, candidates) is not none
   Score { rise, is_withheld, counts: Counts { seen: evidence.seen, held: evidence.held } }
 }
 

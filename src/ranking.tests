@@ -90,7 +90,7 @@ fn candidate_count(periods: [Period?]) -> Size {
 fn plain_blame(runs: [Run], condition: Condition, periods: [Period?]) -> Int? {
   Condition { site, outcomes, .. } = condition
   sampling = Sampling { period: try periods[site], missed: plain_missed(runs, site) }
-  plain_evidence(runs, site, outcomes).blame(candidate_count(periods), sampling)
+  scoring.blame(plain_evidence(runs, site, outcomes), candidate_count(periods), sampling)
 }
 
 fn plain_round(runs: [Run], periods: [Period?]) -> Round {
@@ -113,7 +113,7 @@ fn expect_fresh_counts(groups: Groups, periods: [Period?]) {
     Condition { site, outcomes, .. } = suspect.condition
     expect diagnosis.rounds[round] == plain_round(left, periods)
     expect suspect.evidence == plain_evidence(left, site, outcomes)
-    expect suspect.evidence.rise(candidate_count(periods)) == suspect.rise
+    expect scoring.rise(suspect.evidence, candidate_count(periods)) == suspect.rise
     expect plain_blame(left, suspect.condition, periods) == suspect.rise
     for other in candidates {
       expect (plain_blame(left, other, periods) else 0) <= suspect.rise

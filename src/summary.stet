@@ -1,12 +1,13 @@
 // Puts a simulation and its diagnosis into words.
 import ./conditions { Condition }
-import ./evidence { Split, certainty }
+import ./evidence { Split }
 import ./follow_up { FollowUp }
 import ./machine { Crash }
 import ./pool { RunIndex }
 import ./program { Site }
 import ./ranking { Diagnosis, adds_up }
 import ./report { Report }
+import ./scoring { certainty }
 import ./simulation { Simulation }
 import ./verdict { Verdict }
 

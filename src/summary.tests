@@ -1,10 +1,10 @@
 import random
-import ./evidence { Sampling }
 import ./helpers { three_sites }
 import ./machine { Fault }
 import ./model { Run, plain_evidence, plain_going_with, plain_missed, times }
 import ./program { Outcome }
 import ./sampler { Period }
+import ./withholding { Sampling }
 
 // With only two lines, different runs often crash alike.
 type Line = Int where 1 <= it <= 2
@@ -91,7 +91,7 @@ fn plain_ties(runs: [Run], suspects: [Condition], periods: [Period]) -> List<Lis
     Condition { site, outcomes, .. } = condition
     (round, rise) = plain_going_with(runs, suspects, condition, left => {
       sampling = Sampling { period: periods[site], missed: plain_missed(left, site) }
-      plain_evidence(left, site, outcomes).blame(10, sampling)
+      scoring.blame(plain_evidence(left, site, outcomes), 10, sampling)
     }) else continue
 
     going.push((condition, round, rise))
@@ -154,7 +154,7 @@ test "a suspect has the warning just when a plain count of all the runs doesn't 
   for round, suspect in diagnosis.suspects {
     Condition { site, outcomes, .. } = suspect.condition
     sampling = Sampling { period: periods[site], missed: plain_missed(runs, site) }
-    is_late = plain_evidence(runs, site, outcomes).blame(10, sampling) is none
+    is_late = scoring.blame(plain_evidence(runs, site, outcomes), 10, sampling) is none
     paragraph = paragraphs[round + 1]
     expect paragraph.count(warning) == Int(is_late)
     expect paragraph.contains("\n{warning}\n   Raises the chance") == is_late

@@ -1,5 +1,6 @@
 import ./model { Run, plain_evidence, plain_going_with, times }
 import ./program { Site }
+import ./scoring
 
 const three_branches: List<Site> = [
   Site { kind: :branch, line: 1, function: "main", text: "a" },
@@ -63,14 +64,14 @@ test "it isn't confirmed by its opposite, or by no runs at all" {
 fn plain_verdict(condition: Condition, suspects: [Condition], runs: [Run]) -> Verdict {
   Condition { site, outcomes, .. } = condition
   if suspects.find(condition) is some(round) {
-    return :confirmed(round, plain_evidence(runs, site, outcomes).rise(6) is none)
+    return :confirmed(round, scoring.rise(plain_evidence(runs, site, outcomes), 6) is none)
   }
 
   blamed = plain_going_with(
     runs,
     suspects,
     condition,
-    left => plain_evidence(left, site, outcomes).rise(6),
+    left => scoring.rise(plain_evidence(left, site, outcomes), 6),
   )
   if blamed is some((round, _)) { return :same_bug(round) }
   :not_confirmed(plain_evidence(runs, site, outcomes).held)
