@@ -3,7 +3,9 @@ import ./conditions { Condition }
 import ./gains { predicts }
 import ./pool { left_by }
 import ./program { Program, SiteId }
-import ./ranking { Diagnosis, adds_up, blamed, candidates_at, deserves_blame }
+import ./ranking { Diagnosis, adds_up, blamed, candidates_at }
+import ./round { deserves_blame }
+import ./runners_up { runners_up }
 import ./sampler { Period }
 import ./simulation { Setup, Simulation }
 import ./verdict { Verdict, judge }
@@ -25,7 +27,7 @@ pub type FollowUp {
 spec fn is_named(site: SiteId, first: Diagnosis, round: Size) -> Bool {
   round < first.suspects.size
     and (first.suspects[round].condition.site == site
-      or first.runners_up(round).any(other => other.condition.site == site))
+      or runners_up(first, round).any(other => other.condition.site == site))
 }
 
 spec fn is_promising(site: SiteId, first: Diagnosis, hunches: [SiteId]) -> Bool {
@@ -45,7 +47,7 @@ fn watched_sites(first: Diagnosis, hunches: [SiteId]) -> Set<SiteId> {
     }
 
     watched.add(first.suspects[round].condition.site)
-    watched.extend(first.runners_up(round).map(other => other.condition.site))
+    watched.extend(runners_up(first, round).map(other => other.condition.site))
   }
 
   watched.extend(first.rounds.flat_map(round => round.withheld.map(condition => condition.site)))

@@ -1,5 +1,8 @@
 import ./helpers { three_sites }
 import ./model { Run, plain_evidence, plain_missed, times }
+import ./runners_up { runners_up }
+import ./scoring
+import ./withholding { Sampling }
 
 // Returns each suspect with its number of failures, and then the number that are unexplained.
 fn findings(runs: [Run]) -> (List<Text>, Int) {
@@ -25,8 +28,8 @@ test "a runner-up predicts the same bug as its suspect, and not another" {
     + times(1000, false, [[0], [0], [2]])
   diagnosis = diagnose(three_sites, [1; 3], runs.map(run => run.report()))
   expect diagnosis.suspects.map(suspect => suspect.condition.text) == ["a is true", "b is true"]
-  expect diagnosis.runners_up(0).map(other => other.condition.text) == ["f() returns < 0"]
-  expect diagnosis.runners_up(1).is_empty()
+  expect runners_up(diagnosis, 0).map(other => other.condition.text) == ["f() returns < 0"]
+  expect runners_up(diagnosis, 1).is_empty()
 }
 
 test "a failure that didn't sample the suspect stays unexplained" {

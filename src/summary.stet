@@ -7,6 +7,7 @@ import ./pool { RunIndex }
 import ./program { Site }
 import ./ranking { Diagnosis, adds_up }
 import ./report { Report }
+import ./runners_up { runners_up }
 import ./scoring { certainty }
 import ./simulation { Simulation }
 import ./verdict { Verdict }
@@ -126,9 +127,9 @@ fn add_suspect(
   out.add("     to {failure_rate(suspect.evidence.held)} where it was seen true\n")
   out.add("   Explains {counted(suspect.failures.size, "failure")}:\n")
   add_crashes(edit out, reports, suspect.failures)
-  runners_up = diagnosis.runners_up(round)
-  if not runners_up.is_empty() { out.add("   Also predicted by:\n") }
-  for other in runners_up {
+  others = runners_up(diagnosis, round)
+  if not others.is_empty() { out.add("   Also predicted by:\n") }
+  for other in others {
     points = "+{percent(other.rise, certainty)}"
     out.add("   {points.pad_start(9)}  {located(sites, other.condition)}\n")
   }
