@@ -1,8 +1,8 @@
 import ./assembler
 import ./evidence { Evidence, Split }
-import ./ranking { Suspect }
 import ./report { Report }
 import ./round { Round }
+import ./suspect { Suspect }
 
 fn at(site: SiteId) -> Condition { Condition { site, outcomes: 0b010, text: "a is true" } }
 

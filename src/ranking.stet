@@ -1,67 +1,20 @@
 // Finds one suspect for each bug: it picks the best condition, sets aside the runs in which that
 // was seen true, and looks again.
 import ./conditions { Condition }
-import ./counting { is_evidence_of }
-import ./evidence { Evidence, raises_chance }
 import ./gains { leans_to, predicts }
 import ./leanings { add_suspect, are_gains_of, first_gains, leanings_of }
-import ./pool {
-  Pool, RunIndex, explained_are_counted, explained_by, is_failure, left_by, runs_left_by, saw_true,
-}
+import ./pool { Pool, RunIndex, is_failure, left_by, runs_left_by }
 import ./program { Site }
 import ./report { Report }
-import ./round { Round, blames_none, deserves_blame, is_best, is_round_of, period_at, score_round }
+import ./round { Round, blames_none, deserves_blame, is_round_of, period_at, score_round }
 import ./sampler { Period }
-
-// The evidence is from the runs that earlier suspects left.
-pub data Suspect { condition: Condition, evidence: Evidence, rise: Int, failures: List<RunIndex> }
+import ./suspect { Suspect, take_suspect }
 
 pub data Diagnosis {
   suspects: List<Suspect>,
   unexplained: List<RunIndex>,
   rounds: List<Round>,             // one for each suspect, and then the last, which found nothing
   leanings: Map<Condition, Size>,  // the suspect at which a condition has over half of its gains
-}
-
-pub spec fn blamed(suspects: [Suspect]) -> List<Condition> {
-  suspects.map(suspect => suspect.condition)
-}
-
-spec fn explained(suspects: [Suspect]) -> List<List<RunIndex>> {
-  suspects.map(suspect => suspect.failures)
-}
-
-pub spec fn adds_up(diagnosis: Diagnosis, reports: [Report]) -> Bool {
-  diagnosis.suspects.sum(suspect => suspect.failures.size) + diagnosis.unexplained.size
-    == reports.count(report => report.crash is not none)
-}
-
-// Every condition of every site that was being sampled.
-pub spec fn candidates_at(sites: [Site], periods: [Period?]) -> List<Condition> {
-  conditions.list(sites).filter(condition => period_at(periods, condition.site) is not none)
-}
-
-// Whether the runs that saw it true fail more often than all those that sampled its site. This asks
-// the reports themselves, with no tally or statistics in between.
-spec fn fails_more_when_true(condition: Condition, reports: [Report]) -> Bool {
-  opaque
-  sampled = reports.filter(report => condition.is_sampled(report))
-  held = reports.filter(report => condition.is_seen_true(report))
-  held.count(report => report.crash is not none) * sampled.size
-    > sampled.count(report => report.crash is not none) * held.size
-}
-
-proof fn rise_is_real(evidence: Evidence, condition: Condition, reports: [Report]) {
-  require is_evidence_of(evidence, reports, condition), raises_chance(evidence)
-  claim fails_more_when_true(condition, reports)
-
-  counting.counts_runs(evidence, reports, condition)
-  sampled = reports.filter(report => condition.is_sampled(report))
-  held = reports.filter(report => condition.is_seen_true(report))
-  prove sampled.size == evidence.seen.failed + evidence.seen.passed
-  prove held.size == evidence.held.failed + evidence.held.passed
-  prove sampled.count(report => report.crash is not none) == evidence.seen.failed
-  prove held.count(report => report.crash is not none) == evidence.held.failed
 }
 
 // Returns the position of the suspect that the condition goes with. The verdicts, the runners-up
@@ -77,110 +30,108 @@ pub fn Diagnosis.is_late(self, condition: Condition) -> Bool {
   not @rounds[0].deserving.has(condition)
 }
 
+pub spec fn blamed(suspects: [Suspect]) -> List<Condition> {
+  suspects.map(suspect => suspect.condition)
+}
+
+spec fn explained(suspects: [Suspect]) -> List<List<RunIndex>> {
+  suspects.map(suspect => suspect.failures)
+}
+
+pub spec fn adds_up(diagnosis: Diagnosis, reports: [Report]) -> Bool {
+  diagnosis.suspects.sum(suspect => suspect.failures.size) + diagnosis.unexplained.size
+    == reports.count(report => report.crash is not none)
+}
+
+// Whether each failing run is in exactly one of the lists, and no other run is in any.
+spec fn lists_each_failure_once(
+  suspects: [Suspect],
+  others: [RunIndex],
+  reports: [Report],
+) -> Bool {
+  every run: Int {
+    suspects.sum(suspect => suspect.failures.count(each => each == run))
+        + others.count(each => each == run)
+      == Int(is_failure(reports, run))
+  }
+}
+
+// Every condition of every site that was being sampled.
+pub spec fn candidates_at(sites: [Site], periods: [Period?]) -> List<Condition> {
+  conditions.list(sites).filter(condition => period_at(periods, condition.site) is not none)
+}
+
+// Whether each suspect is the right one for the runs that those before it left.
+spec fn are_suspects_of(
+  suspects: [Suspect],
+  candidates: [Condition],
+  periods: [Period?],
+  reports: [Report],
+) -> Bool {
+  every at, suspect in suspects {
+    suspect.follows(blamed(suspects)[..at], candidates, periods, reports)
+  }
+}
+
+// Whether each round is on record, down to the one after the last suspect's, and each suspect
+// deserved blame in its own.
+spec fn are_rounds_of(
+  rounds: [Round],
+  suspects: [Suspect],
+  candidates: [Condition],
+  periods: [Period?],
+  reports: [Report],
+) -> Bool {
+  rounds.size == suspects.size + 1
+    and (every at, round in rounds {
+      is_round_of(round, candidates, periods, left_by(blamed(suspects)[..at], reports))
+    })
+    and every at, suspect in suspects { rounds[at].deserving.has(suspect.condition) }
+}
+
+// Whether each condition goes with a suspect just when it deserved blame in that round, and has
+// over half of its gains there. None leans to a suspect that isn't there, so `goes_with` can't
+// panic.
+spec fn follows_the_gains(diagnosis: Diagnosis, reports: [Report]) -> Bool {
+  Diagnosis { suspects, unexplained, rounds, leanings } = diagnosis
+  (every condition: Condition {
+    if leanings.get(condition) is some(round) { round < suspects.size }
+  })
+    and every condition: Condition, round: Size {
+      (diagnosis.goes_with(condition) == round)
+        == (round < suspects.size
+          and rounds[round].deserving.has(condition)
+          and leans_to(condition, round, explained(suspects), unexplained, reports))
+    }
+}
+
 // `periods` has the one at which each site was sampled. A site with none has no candidates, so it
 // doesn't make the test of luck any harder for the others.
 pub fn diagnose(sites: [Site], periods: [Period?], reports: [Report]) -> Diagnosis {
   require periods.size == sites.size
+  spec sampled = candidates_at(sites, periods)
 
-  // The failures add up, and each failing run is in exactly one of the lists.
-  claim result.suspects.sum(suspect => suspect.failures.size) + result.unexplained.size
-    == reports.count(report => report.crash is not none)
-  claim every run: Int {
-    result.suspects.sum(suspect => suspect.failures.count(each => each == run))
-        + result.unexplained.count(each => each == run)
-      == Int(is_failure(reports, run))
-  }
-
-  // A failure is only assigned to a condition that its own report found true.
-  claim every suspect in result.suspects {
-    every run in suspect.failures { saw_true(reports, run, suspect.condition) }
-  }
-
-  // It goes to the first suspect that it found true, and is only unexplained if it found none.
-  claim every round, suspect in result.suspects {
-    suspect.failures == explained_by(suspect.condition, blamed(result.suspects)[..round], reports)
-  }
-
+  // Each failure is counted once, and is only unexplained if it saw no suspect true.
+  claim adds_up(result, reports)
+  claim lists_each_failure_once(result.suspects, result.unexplained, reports)
   claim result.unexplained == runs_left_by(blamed(result.suspects), reports, true)
 
-  // A suspect's counts are those of the runs that earlier suspects left, and by those counts it
-  // raises the chance of failure.
-  claim every round, suspect in result.suspects {
-    is_evidence_of(
-      suspect.evidence,
-      left_by(blamed(result.suspects)[..round], reports),
-      suspect.condition,
-    )
-  }
-
-  claim every suspect in result.suspects { raises_chance(suspect.evidence) }
-
-  // Nothing is blamed for being reached, and each suspect explains just the failures it's judged
-  // on.
-  claim every round, suspect in result.suspects {
-    fails_more_when_true(suspect.condition, left_by(blamed(result.suspects)[..round], reports))
-  }
-
-  claim every suspect in result.suspects {
-    suspect.failures.size == suspect.evidence.held.failed > 0
-  }
-
-  // Each is the best of its round, and the search only ends when no condition deserves blame.
-  claim every round, suspect in result.suspects {
-    is_best(
-      suspect.condition,
-      suspect.rise,
-      candidates_at(sites, periods),
-      periods,
-      left_by(blamed(result.suspects)[..round], reports),
-    )
-  }
-
-  claim blames_none(
-    candidates_at(sites, periods),
-    periods,
-    left_by(blamed(result.suspects), reports),
-  )
+  // Each round takes its best condition, and the search only ends when none deserves blame.
+  claim are_suspects_of(result.suspects, sampled, periods, reports)
+  claim are_rounds_of(result.rounds, result.suspects, sampled, periods, reports)
+  claim blames_none(sampled, periods, left_by(blamed(result.suspects), reports))
 
   // Only a site that was being sampled is blamed.
   claim every suspect in result.suspects { period_at(periods, suspect.condition.site) is not none }
 
-  // Each round is on record, down to the last, and a suspect deserved blame in its own.
-  claim result.rounds.size == result.suspects.size + 1
-  claim every at, round in result.rounds {
-    is_round_of(
-      round,
-      candidates_at(sites, periods),
-      periods,
-      left_by(blamed(result.suspects)[..at], reports),
-    )
-  }
-
-  claim every at, suspect in result.suspects { result.rounds[at].deserving.has(suspect.condition) }
-
-  // A suspect is late just when all of the runs together don't blame it, so the first never is.
+  // A suspect is late just when all of the runs together don't blame it.
   claim every suspect in result.suspects {
     result.is_late(suspect.condition)
-      == not deserves_blame(suspect.condition, candidates_at(sites, periods).size, periods, reports)
+      == not deserves_blame(suspect.condition, sampled.size, periods, reports)
   }
 
-  claim if result.suspects.first() is some(first) { not result.is_late(first.condition) }
-
-  // No condition leans to a suspect that isn't there, so `goes_with` always has an answer.
-  claim every condition: Condition {
-    if result.leanings.get(condition) is some(round) { round < result.suspects.size }
-  }
-
-  // A condition goes with a suspect just when it deserved blame in that round, and has over half of
-  // its gains there.
-  claim every condition: Condition, round: Size {
-    (result.goes_with(condition) == round)
-      == (round < result.suspects.size
-        and result.rounds[round].deserving.has(condition)
-        and leans_to(condition, round, explained(result.suspects), result.unexplained, reports))
-  }
-
-  // Nothing goes with a suspect whose failures it doesn't predict.
+  // A condition goes with a suspect by its gains, and never with one that it doesn't predict.
+  claim follows_the_gains(result, reports)
   claim every condition: Condition {
     if result.goes_with(condition) is some(round) {
       round < result.suspects.size and predicts(condition, result.suspects[round].failures, reports)
@@ -188,72 +139,33 @@ pub fn diagnose(sites: [Site], periods: [Period?], reports: [Report]) -> Diagnos
   }
 
   candidates = conditions.list(sites).filter(condition => periods[condition.site] is not none)
-  prove candidates == candidates_at(sites, periods)
+  prove candidates == sampled
   var pool = Pool(sites.size, reports), suspects = List<Suspect>()
   var scored = score_round(candidates, periods, pool), rounds = List<Round>()
   var gains = first_gains(scored.counts)
-  loop {
-    invariant every run: Int {
-      suspects.sum(suspect => suspect.failures.count(each => each == run))
-          + pool.failing.count(each => each == run)
-        == Int(is_failure(reports, run))
-    }
-
+  while scored.best is some(best) {
     invariant pool.reports == reports and pool.blamed == blamed(suspects)
-    invariant every round, suspect in suspects {
-      suspect.failures == explained_by(suspect.condition, pool.blamed[..round], reports)
-    }
-
-    // Each suspect so far was counted on the runs that were left in its round.
-    invariant every round, suspect in suspects {
-      is_evidence_of(suspect.evidence, left_by(pool.blamed[..round], reports), suspect.condition)
-    }
-
-    invariant every round, suspect in suspects {
-      is_best(
-        suspect.condition,
-        suspect.rise,
-        candidates,
-        periods,
-        left_by(pool.blamed[..round], reports),
-      )
-    }
-
-    // Those runs failed more often when it was true.
-    invariant every round, suspect in suspects {
-      fails_more_when_true(suspect.condition, left_by(pool.blamed[..round], reports))
-    }
-
-    // The scores always belong to the runs that are now left.
     invariant scored.is_of(candidates, periods, pool)
-
-    invariant rounds.size == suspects.size and every at, round in rounds {
-      is_round_of(round, candidates, periods, left_by(pool.blamed[..at], reports))
-    }
-
-    invariant every at, suspect in suspects { rounds[at].deserving.has(suspect.condition) }
-
+    invariant lists_each_failure_once(suspects, pool.failing, reports)
+    invariant are_suspects_of(suspects, candidates, periods, reports)
+    invariant are_rounds_of(rounds + [scored.round], suspects, candidates, periods, reports)
     invariant are_gains_of(gains, candidates, explained(suspects), pool.failing, reports)
 
-    prove pool.blamed[..rounds.size] == pool.blamed
     rounds.push(scored.round)
-    prove every at, round in rounds {
-      is_round_of(round, candidates, periods, left_by(pool.blamed[..at], reports))
-    }
-
-    best = scored.best else break
-    (condition, rise) = (best.condition, best.rise)
-    evidence = pool.evidence(condition)
-    proof rise_is_real(evidence, condition, pool.left())
-    proof counting.counts_runs(evidence, pool.left(), condition)
-    proof explained_are_counted(condition, pool.blamed, reports)
-    failures = pool.set_aside(condition)
-    prove failures.size == evidence.held.failed > 0
+    suspect = take_suspect(edit pool, best)
     scored = score_round(candidates, periods, pool)
     add_suspect(edit gains, scored.counts)
-    prove are_gains_of(gains, candidates, explained(suspects) + [failures], pool.failing, reports)
-    suspects.push(Suspect { condition, evidence, rise, failures })
+    prove are_gains_of(
+      gains,
+      candidates,
+      explained(suspects) + [suspect.failures],
+      pool.failing,
+      reports,
+    )
+    suspects.push(suspect)
   }
+
+  rounds.push(scored.round)
 
   // The first round has all of the runs.
   prove left_by(pool.blamed[..0], reports) == reports

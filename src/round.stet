@@ -217,6 +217,8 @@ fn score_of(pool: Pool, condition: Condition, candidates: Size, periods: [Period
   proof counting.counts_runs(evidence, pool.left(), condition)
   proof failures_are_counted(condition, pool.blamed, pool.reports)
   prove sampling == sampling_of(condition, periods, pool.left())
+  prove evidence.seen.total() == pool.left().count(report => condition.is_sampled(report))
+  prove evidence.held.total() == pool.left().count(report => condition.is_seen_true(report))
   rise = scoring.blame(evidence, candidates, sampling)
   is_withheld = rise is none and scoring.rise(evidence, candidates) is not none
   Score { rise, is_withheld, counts: Counts { seen: evidence.seen, held: evidence.held } }
