@@ -1,28 +1,6 @@
 import ./assembler
-import ./evidence { Evidence, Split }
-import ./report { Report }
-import ./round { Round }
-import ./suspect { Suspect }
-
-fn at(site: SiteId) -> Condition { Condition { site, outcomes: 0b010, text: "a is true" } }
-
-test "suspects, runners-up, any round's withheld conditions and hunches are watched, and no more" {
-  suspect = Suspect {
-    condition: at(0),
-    evidence: Evidence { seen: Split {}, held: Split {}, share: Split {}, groups: [] },
-    rise: 1,
-    failures: [],
-  }
-
-  rounds = [
-    Round { deserving: Map.of_pairs([(at(0), 1), (at(1), 1), (at(9), 1)]), withheld: [at(2)] },
-    Round { deserving: Map(), withheld: [at(3)] },
-  ]
-
-  leanings: Map<Condition, Size> = Map.of_pairs([(at(0), 0), (at(1), 0), (at(8), 0)])
-  first = Diagnosis { suspects: [suspect], unexplained: [], rounds, leanings }
-  expect watched_sites(first, [4, 0, 4]) == Set.of([0, 1, 2, 3, 4])
-}
+import ./plan { RepeatedRun, Request, plan_follow_up }
+import ./simulation { Setup }
 
 // Each of two inputs fails one run in 8, and the loop between them is innocent.
 const two_bugs = """
@@ -54,7 +32,8 @@ fn expect_runs(second: FollowUp, first: Diagnosis, whole: [Report]) {
   }
 
   expect second.diagnosis.unexplained == left
-  expect second.verdicts.map(each => each.0) == first.suspects.map(suspect => suspect.condition)
+  expect second.rulings.map(ruling => ruling.suspect)
+    == first.suspects.map(suspect => suspect.condition)
 }
 
 type Runs = Int where 1 <= it <= 600
@@ -74,13 +53,16 @@ test "each failure of a follow-up's runs goes to the first suspect that was real
   sparse = simulation.simulate_runs(program, periods, setup).reports
   first = ranking.diagnose(program.sites, periods, sparse)
   hunches: List<SiteId> = if has_hunch { [2] } else { [] }
-  next = run(program, setup, first, hunches, runs, none) else {
+  request = Request { runs, seed: none, hunches }
+  with_seed = Request { ..request, seed: chosen_seed }
+  planned = plan_follow_up(setup, first, request) else {
     expect first.suspects.is_empty() and not has_hunch
-    expect not would_repeat(setup, first, hunches, runs, seed)
-    expect run(program, setup, first, hunches, runs, chosen_seed) is none
+    expect plan_follow_up(setup, first, Request { ..request, seed }) is none
+    expect plan_follow_up(setup, first, with_seed) is none
     return
   }
 
+  next = run(program, planned)
   everywhere = simulation.uniform_periods(program, 1)
   longer = Setup { ..setup, runs: first_runs + runs }
   expect_runs(
@@ -89,9 +71,12 @@ test "each failure of a follow-up's runs goes to the first suspect that was real
     simulation.simulate_runs(program, everywhere, longer).reports[first_runs..],
   )
 
-  expect would_repeat(setup, first, hunches, runs, chosen_seed) == (chosen_seed == seed)
-  if chosen_seed == seed { return }
-  seeded = run(program, setup, first, hunches, runs, chosen_seed) else panic("a site is watched")
+  if chosen_seed == seed {
+    expect plan_follow_up(setup, first, with_seed) fails RepeatedRun {}
+    return
+  }
+
+  seeded = run(program, plan_follow_up(setup, first, with_seed) else panic("a site is watched"))
   expect seeded.watched == next.watched
   alone = Setup { runs, seed: chosen_seed, max_steps: 999 }
   expect_runs(seeded, first, simulation.simulate_runs(program, everywhere, alone).reports)

@@ -4,6 +4,7 @@ import io
 import system
 import ./assembler
 import ./follow_up
+import ./plan { RepeatedRun, Request, plan_follow_up }
 import ./program { Program, SiteId }
 import ./ranking { Diagnosis }
 import ./sampler { Period }
@@ -70,12 +71,13 @@ fn locate_bugs(program: Program, options: Options, hunches: [SiteId]) {
   setup = Setup { runs: options.runs, seed: options.seed, max_steps: options.max_steps }
   (first, first_summary) = first_batch(program, setup, options)
   runs = options.follow_up else return print(first_summary)
-  if follow_up.would_repeat(setup, first, hunches, runs, options.follow_up_seed) {
+  request = Request { runs, seed: options.follow_up_seed, hunches }
+  planned = plan_follow_up(setup, first, request) catch RepeatedRun(_) {
     fail cli.invalid("bugloc", "--follow-up-seed would repeat runs of --seed {setup.seed}")
   }
 
   print(first_summary)
-  second = follow_up.run(program, setup, first, hunches, runs, options.follow_up_seed)
+  second = planned.map(plan => follow_up.run(program, plan))
   print(summary.describe_follow_up(program.sites, second))
 }
 

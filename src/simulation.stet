@@ -28,31 +28,33 @@ fn Setup.fingerprint(self, run: Int) -> u64 {
   inputs.next()
 }
 
-fn Setup.starts_within(self, other: Setup) -> Bool {
-  claim if @seed == other.seed and 0 <= @first_run - other.first_run < other.runs { result }
+fn Setup.has_run_with(self, fingerprint: u64) -> Bool {
+  claim result == any run in 0..@runs { @fingerprint(run) == fingerprint }
 
-  start = @fingerprint(0)
-  for run in 0..other.runs {
-    if other.fingerprint(run) == start { return true }
+  for run in 0..@runs {
+    if @fingerprint(run) == fingerprint { return true }
   }
 
   false
 }
 
-// Whether both ask for the same run of the same seed.
-pub spec fn Setup.overlaps(self, other: Setup) -> Bool {
+// Whether both have the same seed, and some run's number is in both.
+pub spec fn Setup.overlaps_by_number(self, other: Setup) -> Bool {
   @seed == other.seed
     and max(@first_run, other.first_run) < min(@first_run + @runs, other.first_run + other.runs)
 }
 
-// Whether some run is in both. Comparing seeds isn't enough, since a seed only says where its runs
-// begin on a cycle that other seeds share. Two stretches of that overlap if one starts in the
-// other.
-pub fn Setup.shares_a_run(self, other: Setup) -> Bool {
+// Whether a run of each gets the same inputs. Comparing seeds isn't enough, since a seed only says
+// where its runs begin on a cycle that other seeds share. Two stretches of that meet if one has the
+// other's first run.
+pub fn Setup.shares_inputs_with(self, other: Setup) -> Bool {
   require @runs > 0, other.runs > 0
-  claim if @overlaps(other) { result }
+  claim if @overlaps_by_number(other) { result }
 
-  @starts_within(other) or other.starts_within(self)
+  spec gap = @first_run - other.first_run
+  prove if @overlaps_by_number(other) and gap >= 0 { other.fingerprint(gap) == @fingerprint(0) }
+  prove if @overlaps_by_number(other) and gap < 0 { @fingerprint(-gap) == other.fingerprint(0) }
+  other.has_run_with(@fingerprint(0)) or @has_run_with(other.fingerprint(0))
 }
 
 // Inputs and countdowns come from different streams, so a run does the same however it's sampled.

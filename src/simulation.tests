@@ -84,8 +84,8 @@ test "two setups share a run just when their reports show one, even under differ
   other_seed = seed +% shift *% one_run_on +% Int(is_nudged)
   other = Setup { runs: runs[1], seed: other_seed, max_steps: 999 }
   made = spelled_runs(one)
-  expect one.shares_a_run(other) == spelled_runs(other).any(run => made.has(run))
-  expect one.shares_a_run(other)
+  expect one.shares_inputs_with(other) == spelled_runs(other).any(run => made.has(run))
+  expect one.shares_inputs_with(other)
     == (not is_nudged and -other.runs < shift - one.first_run < one.runs)
 }
 

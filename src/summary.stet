@@ -1,7 +1,7 @@
 // Puts a simulation and its diagnosis into words.
 import ./conditions { Condition }
 import ./evidence { Split }
-import ./follow_up { FollowUp }
+import ./follow_up { FollowUp, Ruling }
 import ./machine { Crash }
 import ./pool { RunIndex }
 import ./program { Site }
@@ -194,11 +194,11 @@ fn wording(verdict: Verdict) -> Text {
   }
 }
 
-fn verdict_lines(sites: [Site], verdicts: [(Condition, Verdict)]) -> Text {
-  if verdicts.is_empty() { return "" }
+fn verdict_lines(sites: [Site], rulings: [Ruling]) -> Text {
+  if rulings.is_empty() { return "" }
   var out = "\nVerdicts on the first suspects:\n"
-  for index, (condition, verdict) in verdicts {
-    out.add("{index + 1}. {located(sites, condition)}: {wording(verdict)}\n")
+  for index, ruling in rulings {
+    out.add("{index + 1}. {located(sites, ruling.suspect)}: {wording(ruling.verdict)}\n")
   }
 
   out
@@ -211,5 +211,5 @@ pub fn describe_follow_up(sites: [Site], follow_up: FollowUp?) -> Text {
   with_seed = if second.seed is some(seed) { ", with seed {seed}" } else { "" }
   "\nFollow-up on {noun} {lines.map(line => "{line}").join(", ")}{with_seed}:\n"
     + describe(sites, second.simulation, second.diagnosis)
-    + verdict_lines(sites, second.verdicts)
+    + verdict_lines(sites, second.rulings)
 }
