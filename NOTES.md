@@ -32,10 +32,10 @@
     in that batch's first round. A verdict has it just when it confirms a follow-up suspect that does.
 
 ## Other rules
-- A condition passes the test of luck if it's seen true in more of the failing runs than of the
-  passing ones, and extra samples in the failing runs can't explain that. Either it's true in a larger
-  share of their samples too, or its lead in runs is more than their extra samples could give it,
-  among all runs, among those with fewer samples than some power of two, or among peers.
+- A condition has a lead if it's seen true in a larger part of the failing runs than of the passing
+  ones. It passes the test of luck if extra samples in the failing runs can't explain that. Either it's
+  true in a larger share of their samples too, or its lead is more than their extra samples could give
+  it, among all runs, among those with fewer samples than some power of two, or among peers.
 - Peers are the runs from some number of samples up to twice that of the shortest passing run among
   them. The numbers that are tried are an eighth apart, and more tries need a greater lead. The lead
   also has to be more than the passing runs of the failing runs' own lengths have.
@@ -52,19 +52,11 @@
   likely to be sampled the passing runs without it were as the failing ones. If it recurs in either
   kind of run, it's divided again for the failing runs with it against the passing ones. Runs whose
   lone samples show them to be the shorter are taken to be half as long as they seem.
-- No missed runs are allowed for at a site that's sampled at every visit, or that no run of the round
-  sampled twice.
-- To be blamed, its rise also has to be a whole percentage point, or a tenth of the chance that it
-  starts from.
-- A condition whose blame is withheld isn't printed. A follow-up watches its site. If it's withheld
-  in the first round and a suspect in a later one, it has the warning.
 - A rise is printed rounded to the nearest, so 0.16 points is "0.2 points or more".
-- Ranking uses the low end of the estimated rise, so 5 failures in 5 runs don't outrank 990 in 1,000.
 - The budget is for an average run, as the pilot measured it. A site that the pilot never reached is
   sampled at every visit. The pilot isn't counted in the summary.
-- The first summary is printed before the follow-up's runs begin.
-- A `--follow-up-seed` that would repeat runs is only refused if there's a site to watch. So the refusal
-  comes after the first batch has been run, and in place of its summary.
+- The refusal of a `--follow-up-seed` that would repeat runs comes after the first batch has been run,
+  and in place of its summary.
 - A mistake in the program's text is reported before a `--watch` line that has no site.
 - A report's size in the summary counts its packed samples, and not how the run ended.
 - Division rounds toward zero, and a remainder has the dividend's sign.

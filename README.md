@@ -1,57 +1,120 @@
 # bugloc
 
-A statistical bug locator. It runs a program thousands of times on an invented machine, samples a few
-branch directions and signs of returned values from each run, and ranks the conditions that best
-predict each separate bug.
+bugloc finds the bugs in a program that only fails now and then. It runs the program thousands of times
+on an invented machine, and keeps just a few observations from each run, as an app in the field could
+afford to. It then names the condition that best predicts each separate bug.
 
-    stet build -o tmp/bugloc
+## An example
+This program, examples/depot.asm, handles one order. `input 50` gives a random number from 0 to 49, and
+a run fails if a `check` is false.
+
+```
+array stock[30]
+
+fn main()
+  shelf = find()
+  count = stock[shelf]    # BUG 1: the item may not be on any shelf
+  lines = input 50
+  if lines == 0 goto pay
+  weight = lines * 5
+pay:
+  rate = 1000 / weight    # BUG 2: an empty order weighs nothing
+  label = input 500
+  check label != 77       # BUG 3: nothing hints at this one
+
+fn find()
+  item = input 32
+  if item < 30 goto found
+  return -1
+found:
+  return item
+```
+
+Build the command and run it, from the top of the project:
+
+```
+stet build -o tmp/bugloc
+tmp/bugloc examples/depot.asm
+```
+
+It prints this:
+
+```
+20,000 runs: 18,345 passed and 1,655 failed.
+Sampled 58,741 of 58,741 visits to 3 sites, in 5.9 bytes a run.
+Each suspect is judged on the runs in which none above it was seen true.
+
+1. lines == 0 is true (line 7, in main)
+   Raises the chance of failure by 96.7 points or more:
+     from 2.1% (396 of 18,741 runs) where it was sampled
+     to 100.0% (356 of 356 runs) where it was seen true
+   Explains 356 failures:
+         356  division by zero at line 10
+
+2. find() returns < 0 (line 4, in main)
+   Raises the chance of failure by 93.0 points or more:
+     from 6.6% (1,299 of 19,644 runs) where it was sampled
+     to 100.0% (1,259 of 1,259 runs) where it was seen true
+   Explains 1,259 failures:
+       1,259  index out of range at line 5
+   Also predicted by:
+       +93.0  item < 30 is false (line 16, in find)
+
+No suspect was seen true in 40 failures:
+          40  failed check at line 12
+
+356 + 1,259 + 40 unexplained = 1,655 failures
+```
+
+- The first two lines count the runs and the observations. A *site* is a branch, or a call whose value
+  is kept, and a *sample* records what happened at one visit to a site. This program is so small that
+  every visit was sampled.
+- Each numbered entry is a *suspect*, which is the condition that best predicts one bug. A *condition*
+  says which way a branch went, or whether a call returned `<`, `==`, `>`, `<=`, `!=` or `>=` 0.
+- Of the runs that sampled line 7, 2.1% failed, and of those in which `lines == 0` was seen true, all
+  failed. The suspect's *rise*, 96.7 points, is a cautious estimate of that difference.
+- The *crash lines* under "Explains" say how the suspect's failing runs ended. The ranking never looks
+  at them, so they're a second opinion on whether the suspect stands for one bug.
+- "Also predicted by" lists the *runners-up*, which are other signs of the same bug, with their rises.
+  Here the runner-up shows why `find` returned -1.
+- No condition hints at the third bug, so its 40 failures are *unexplained*. The last line accounts for
+  every failure once.
+
+## Running it
+
     tmp/bugloc                                       # the built-in shop, which has five planted bugs
     tmp/bugloc examples/shop.asm --runs 100000       # the same program, read from a file
+    tmp/bugloc --budget 10                           # take about 10 samples a run, and not 50
     tmp/bugloc --one-in 100                          # sample one visit in 100 everywhere
     tmp/bugloc --one-in 10 --follow-up 10000         # then look closely at the promising sites
     tmp/bugloc --follow-up 10000 --watch 26          # and at line 26 too
     tmp/bugloc --follow-up 10000 --follow-up-seed 2  # follow up on the runs of another seed
     tmp/bugloc --help
 
-Part of what the first run prints:
-
-    20,000 runs: 18,374 passed and 1,626 failed.
-    Sampled 953,218 of 23,742,201 visits to 12 sites, in 22.2 bytes a run.
-    …
-    1. find(item) returns < 0 (line 10, in main)
-       Raises the chance of failure by 91.1 points or more:
-         from 8.1% (1,626 of 20,000 runs) where it was sampled
-         to 100.0% (785 of 785 runs) where it was seen true
-       Explains 785 failures:
-             777  index out of range at line 70
-               8  division by zero at line 69
-       Also predicted by:
-           +84.3  shelf < 200 is false (line 39, in find)
-    …
-    785 + 331 + 105 + 376 + 29 unexplained = 1,626 failures
-
-It exits with 0 whether or not it finds bugs, 1 for a mistake in the program's text, and 2 for a wrong
-option or a file that can't be read. On four cores, a million runs of the shop take about 3 seconds
-and 150 MB. Every report is kept, so memory limits `--runs` long before its stated maximum does.
+The command exits with 0 whether or not it finds bugs, 1 for a mistake in the program's text, and 2 for
+a wrong option or a file that can't be read. [Limits](#limits) says what to try when an answer looks
+wrong or names nothing.
 
 ## How it works
-1. **Sample.** Each branch, and each call whose value is kept, is a *site* with its own random
-   countdown. A pilot of up to 1,000 runs shares a `--budget` of samples among the sites, so hot loops
-   are sampled rarely and quiet sites often. A hang or a long loop that the pilot never meets can
-   take the runs far over that budget.
-2. **Score.** A condition's rise is the chance of failure in runs where it was seen true, less that in
-   runs where its site was sampled at all. The ranking uses the low end of that estimate, and drops
-   rises that could be luck, or could come from failing runs going round a loop more often. A
-   condition that's true at just one visit of a long loop still counts in full. So does one that only
-   harms long runs, if passing runs that went round about as often show that length can't account for
-   it. Runs that spend little time in a loop often miss its sites, so a rise is also dropped if those
-   runs could account for it.
-3. **Set aside.** The best condition becomes a suspect, the runs in which it was seen true are set
-   aside, and the rest are scored again, until no condition deserves blame.
+1. **It samples.** Each site has its own random countdown, which picks one visit in so many. That's the
+   site's *rate*. A *pilot* of up to 1,000 runs sets the rates by sharing the `--budget` of samples among
+   the sites, so hot loops are sampled rarely and quiet sites often. Each run leaves a *report*, which
+   has its samples and how it ended. If a run didn't sample a site, its conditions are unknown there.
+2. **It scores each condition.** The rise is the chance of failure in the runs where the condition was
+   seen true, less that in the runs where its site was sampled at all. The scoring uses the low end of
+   that estimate. A condition *deserves blame* unless its rise is tiny, could be luck, or could come
+   from failing runs going round a loop more often. One that's true at just one visit of a long loop
+   still counts in full. So does one that only harms long runs, if passing runs that went round about
+   as often show that length can't account for it.
+3. **It allows for the sampling.** Runs that spend little time in a loop often miss its sites, and a few
+   samples say little about a run's length. If that could account for a rise, the condition's blame is
+   *withheld*. It then doesn't deserve blame, and isn't printed.
+4. **It sets runs aside.** The best condition becomes a suspect, the passing and failing runs in which
+   it was seen true are set aside, and the rest are scored again. Each such search for one suspect is a
+   *round*. The rounds end when no condition deserves blame.
 
-The ranking never looks at where a run crashed, so the crash lines are a second opinion. A suspect
-predicts a bug, and needn't be its cause. With very sparse sampling, as with `--one-in 100`, most
-failures never sample their suspect and stay unexplained, and one bug can get several suspects.
+A *batch* is a set of runs that's ranked together and gets one summary. There's one batch, unless you
+ask for a follow-up.
 
 A suspect that didn't deserve blame in its batch's first round keeps its place, its rise and its
 failures, but has a warning:
@@ -59,40 +122,6 @@ failures, but has a warning:
     2. verbose == 0 is true (line 4, in main)
        Stands out only once earlier suspects' runs are set aside.
        Raises the chance of failure by 2.2 points or more:
-
-It may be a hidden bug, or just the runs in which an earlier suspect couldn't be seen, as when that
-one is only tested in verbose runs. The reports can't tell which, and nor can a follow-up.
-
-Loops have these limits:
-- A crash inside a loop may be put down to "the loop goes on", since the failing runs never see it end.
-- A condition that depends on how far its loop has got, such as a test of the counter or a hit in a
-  cache that's filling, may be blamed when failing runs go round more or less often. For runs
-  that leave early, it has to be true at over about a tenth of a run's visits, as a long header is.
-  One that's true just once, such as a title or the loop's ending, is only blamed that way within the
-  limits below.
-- If sampling is so sparse that no run samples a site twice, as with 5 rounds at `--one-in 1000`, the
-  reports can't tell a loop from a site that's visited once. A title may then be blamed for an early
-  crash. Denser sampling clears it.
-- With sparse sampling, a real cause can look like such a title, and go unnamed. If it fails all of its
-  runs, more `--runs` finds it. If it fails only some, and is true at under a tenth of a run's visits,
-  it may take denser sampling, and `--one-in 1` withholds nothing for an early exit. That happens when:
-  - it cuts its loop short, and a commoner, unexplained bug also stops runs before that loop
-  - or it's true several times in a passing run, but stops a failing run at the first, so that it's
-    seen true in no larger a part of the failing runs.
-- A condition that changes how long its loop is can skew which runs get sampled. That's allowed for
-  by an estimate, which can go wrong where the short runs are hardly ever sampled, or are mixed with
-  far longer ones. An innocent condition may then be blamed, or a cause that fails only some of its
-  runs go unnamed. So may a cause whose runs are nearly the only ones long enough to be sampled. At
-  `--one-in 1` there's no skew.
-- A few samples say little about how long a run was. So a cause that only harms long runs may go
-  unnamed if those take only a few samples of its site. Its blame is then withheld, or it gives no
-  lead, and a follow-up that watches the site can name it.
-- Where no passing run is nearly as long as the failing ones, as in a hang, those had far more chances
-  to see an innocent condition true. If they go round 100 times as often, a cause that's true just once
-  has to be true in over 100 times as large a part of them. So one that's true in every hang, but in 1
-  passing run in 100 too, goes unnamed. More `--runs` don't lift that limit, and nor do `--one-in 1` or
-  `--watch`. A lower `--max-steps` can, as 2,000 does for test/programs/hang.asm, so long as the
-  passing runs still finish. More runs only help a cause that's rarer than that in the passing runs.
 
 ## Which bug a condition goes with
 When a batch's suspects are all known, each condition has a *gain* at each of them. That's the share of
@@ -102,7 +131,8 @@ zero. The condition has a gain at the unexplained failures in the same way.
 
 It *goes with* suspect K if it deserved blame in K's round, and its gain at K is over half of the sum
 of its gains. Exactly half isn't enough, nothing is rounded, and crash lines play no part. So it goes
-with one suspect or with none, and that decides three things:
+with one suspect or with none. That never changes the suspects, their order or their rises, but it
+decides three things:
 - **Runners-up.** "Also predicted by" lists the best conditions that go with the suspect, even one
   that's a later suspect. There are up to three, each from a different site and none from the
   suspect's. They're ordered by their rise in its round, which is the number shown.
@@ -112,28 +142,19 @@ with one suspect or with none, and that decides three things:
          Mostly predicts the failures of suspect 1.
          Raises the chance of failure by 58.8 points or more:
 
-- **The verdict** `same bug`, in a follow-up.
-
-The reports can't always settle which bug is which:
-- A suspect with that line may be the earlier bug again, or a second bug that shares a sign with it.
-- A suspect that's true in most runs can take in a separate bug. It may take most of that bug's
-  failures, and then that bug's conditions may go with it.
-- A sign that's shared evenly by several bugs may go with none.
-- With sparse sampling, most of a condition's failures may stay unexplained. It then goes with none,
-  so two suspects without that line may still be one bug. A follow-up can show that.
+- **A follow-up's verdict** is `same bug` if a first suspect goes with one of the follow-up's.
 
 ## Following up
 `--follow-up N` prints the usual summary, and then makes the N runs that a larger `--runs` would have
 added. They sample every visit to the *watched* sites, whatever the budget, and none to any other.
 The watched sites are those of:
 - each first suspect, and each runner-up printed under it
-- each condition whose blame was withheld, in any round, only because of its site's sampling rate and
-  the runs that missed it
+- each condition whose blame was withheld in any round
 - each `--watch LINE`, which may be repeated. It needs `--follow-up`, and a line that has a branch or
   a kept call.
 
 If there are none, it prints `Nothing to follow up.` Otherwise a second summary covers just the new
-runs, with only the watched sites' conditions as candidates. Then each first suspect gets a verdict:
+runs, and scores only the watched sites' conditions. Then each first suspect gets a verdict:
 
     Verdicts on the first suspects:
     1. answer < 0 is true (line 72, in deliver): same bug as follow-up suspect 3
@@ -146,12 +167,17 @@ It's the first of these that fits:
 |-|-|
 | `confirmed as follow-up suspect K` | That's the very same condition. If K has the warning, this ends `, but only once earlier suspects' runs are set aside` |
 | `same bug as follow-up suspect K` | It goes with K in the follow-up |
-| `not confirmed, true in 481 failing and 4,254 passing runs` | Neither. The counts are over all the follow-up's runs. It may still be guilty, since the runs may be too few, or several bugs may share it |
+| `not confirmed, true in 481 failing and 4,254 passing runs` | Neither fits. The counts are over all the follow-up's runs |
 
-**Other runs.** With `--follow-up-seed S`, the follow-up makes the runs of `--seed S --runs N` instead,
-with the same `--max-steps`. So you can retry a `not confirmed` on other runs, keep the follow-up's
-runs fixed while you vary the first batch, or look at them again later with `--one-in 1`. The first
-summary and the watched sites don't change, and the heading names the seed:
+At the watched sites, a follow-up is as good as `--one-in 1`. No failure stays unexplained for having
+missed its suspect, so the counts show which bug costs most. Nothing is withheld, and nothing is blamed
+just because of which runs happened to sample it.
+
+### Choosing the follow-up's runs
+With `--follow-up-seed S`, the follow-up makes the runs of `--seed S --runs N` instead, with the same
+`--max-steps`. So you can retry a `not confirmed` on other runs, keep the follow-up's runs fixed while
+you vary the first batch, or look at them again later with `--one-in 1`. The first summary and the
+watched sites don't change, and the heading names the seed:
 
     Follow-up on lines 3, 7, with seed 2:
 
@@ -159,25 +185,6 @@ S has the range of `--seed`, and needs `--follow-up`. **It must differ from `--s
 default,** or the follow-up would repeat the first batch's runs, and could confirm a suspect by the
 very luck that got it blamed. That's a wrong option, as is the very rare other seed whose runs overlap
 the first batch's. With no site to watch, no runs are made, so no seed is refused.
-
-**What it lifts.** At the watched sites, it's as good as `--one-in 1`:
-- No failure stays unexplained for having missed its suspect, so the counts show which bug costs most.
-- One bug no longer gets several suspects just because different runs sampled different sites.
-- Nothing is withheld, so a real cause that looked like a title, or like skew, can be named.
-- A title, a header or a flag is no longer blamed because short runs missed its site, nor a cache hit
-  because only long runs happened to sample one.
-
-**What it doesn't.** A cause that gave no lead at all isn't watched, unless you `--watch` it. A crash
-may still be put down to "the loop goes on", and a condition that really is true more often in failing
-runs, such as a test of the counter, may be confirmed though it isn't the cause. A rare cause still
-needs enough runs.
-
-**What it costs.** The budget doesn't apply, so a watched hot loop takes a sample at every visit, which
-a real app might not afford. `--one-in 10 --follow-up 10000` watches the shop's search, and takes about
-620 samples a run, where the default budget is 50. Here that costs little: watching four of the shop's
-hot sites takes about 30% longer than watching a quiet one, and an empty loop about 55% longer. A report
-only keeps counts, so a watched site adds a few bytes to it, however hot it is. The first batch's
-reports are freed before the follow-up begins.
 
 ## The machine
 A program has one instruction on each line, and starts at `fn main()`. Put spaces around operators.
@@ -203,11 +210,95 @@ the function's variables and parameters, and for each different number in its in
 0 always counts as one of those, whether or not it's written. So a function that has just `n` and `1`
 takes 3 words. Reaching the end of a function counts as a `return` instruction.
 
+## Limits
+A name such as `usual` is that of a program in test/programs/, and test/cases/ shows its output. A
+*title* is an innocent condition that's true just once in a run, like a test for a file's first line.
+
+### A bug gets no suspect
+Its failures are then listed as unexplained, with their crash lines.
+- **The cause is true in nearly every run.** A rise has to be a whole point, or a tenth of the chance
+  that it starts from. So a cause that's true in 95% of runs can go unnamed (`usual`). More runs and
+  `--watch` don't help, so start from the crash lines.
+- **The cause is that something never happened.** "Never true in this run" isn't a condition (`never`).
+  You can have the program test for it with a branch after the loop.
+- **The cause is rare.** It needs enough runs, in a follow-up too, so raise `--runs` or `--follow-up`.
+- **The sampling gave no hint of it.** A follow-up doesn't watch a site that had no suspect, runner-up
+  or withheld condition (`hunch`). Name its line with `--watch`, or sample more densely.
+- **Sparse sampling makes the cause look like a title** (`behind`). That happens if it cuts its loop
+  short while a commoner, unexplained bug also stops runs before that loop. It also happens if it's true
+  several times in a passing run but stops a failing run at the first, so that it's seen true in no
+  larger a part of the failing runs. If it fails all of its runs, more `--runs` find it. If it fails only
+  some, and is true at under a tenth of a run's visits, it may take denser sampling or a follow-up.
+- **The cause changes how long its loop is,** which skews which runs get sampled. That's allowed for by
+  an estimate, which can go wrong where the short runs are hardly ever sampled, or are mixed with far
+  longer ones. A cause that fails only some of its runs may then go unnamed, and so may one whose runs
+  are nearly the only ones long enough to be sampled. There's no skew at `--one-in 1`, or in a follow-up.
+- **The cause only harms long runs, and those take few samples of its site** (`faint`). Its blame is then
+  withheld, or there's no hint of it. A follow-up that watches the site can name it.
+- **No passing run is nearly as long as the failing ones,** as in a hang. Those had far more chances to
+  see an innocent condition true. If they go round 100 times as often, a cause that's true just once has
+  to be true in over 100 times as large a part of them. So one that's true in every hang, but in 1
+  passing run in 100 too, goes unnamed, whatever `--runs`, `--one-in` and `--watch` say. More runs only
+  help a cause that's rarer than that in the passing runs. A lower `--max-steps` can name it, as 2,000
+  does for `hang`, so long as the passing runs still finish.
+
+### A suspect isn't the cause
+A suspect predicts a bug, and needn't be its cause, so read its runners-up and crash lines too.
+- **Luck blames an innocent condition** in about 1 round in 100 at most. A follow-up makes other runs,
+  and will very likely say `not confirmed`.
+- **A suspect with the "Stands out only once" warning** may be a hidden bug (`safe`), or just the runs
+  in which an earlier suspect couldn't be seen (`verbose`). The reports can't tell which, and nor can a
+  follow-up. Mend the earlier bug, and run again.
+- **A crash inside a loop may be put down to "the loop goes on",** since the failing runs never see it
+  end. A follow-up may do the same, so start from the crash lines.
+- **"The loop goes on" can outrank a cause that only harms long runs,** so read the runners-up.
+- **A condition that depends on how far its loop has got** may be blamed when failing runs go round more
+  or less often. Examples are a test of the counter, and a hit in a cache that's filling. For runs that
+  leave early, it has to be true at over about a tenth of a run's visits, as a long header is. One that's
+  true just once, such as a title or the loop's ending, is only blamed that way in the next two cases. A
+  follow-up clears a condition that sampling favored (`cache`), but may confirm one that really is true
+  more often in failing runs, such as a test of the counter.
+- **A title may be blamed for an early crash if no run samples its site twice,** as when a loop goes
+  round 5 times at `--one-in 1000` (`title`). The reports can't then tell a loop from a site that's
+  visited once. Denser sampling or a follow-up clears it.
+- **An innocent condition that changes how long its loop is** may be blamed where the estimate of skew,
+  described above, goes wrong. `--one-in 1` or a follow-up clears it.
+
+### Suspects and bugs don't match one to one
+- **With very sparse sampling, one bug can get several suspects.** At `--one-in 100`, most failures never
+  sample their suspect, and stay unexplained. A condition then goes with no suspect, so two suspects
+  without the "Mostly predicts" line may still be one bug. A follow-up can show that.
+- **A suspect that has the "Mostly predicts" line** may be the earlier bug again, or a second bug that
+  shares a sign with it (`shared`). Compare their crash lines.
+- **Two bugs with different signs of one call can be one suspect,** such as `returns <= 0`. Only its
+  crash lines show that there are two (`lookup`).
+- **A suspect that's true in most runs can take in a separate bug.** It may take most of that bug's
+  failures, and that bug's conditions may then go with it. Its crash lines may show both.
+- **A sign that several bugs share evenly may go with none** (`three`). It's then nobody's runner-up, and
+  a follow-up may call it `not confirmed`. No option changes that.
+- **A suspect that's `not confirmed` may still be guilty,** since several bugs may share it, or the runs
+  may be too few. Try a larger `--follow-up`, or another `--follow-up-seed`.
+
+### Samples, time and memory
+- **Up to half of the budget can go unused,** since rates are whole numbers (`thrift`). The summary's
+  second line then shows fewer samples, and more failures stay unexplained. Raise `--budget` a little.
+- **A hang or a long loop that the pilot never meets can take the runs far over the budget,** which that
+  line shows too. A lower `--max-steps` cuts the hang short, and `--one-in` sets the rates with no pilot.
+- **The budget doesn't apply to a follow-up.** A watched hot loop takes a sample at every visit, which a
+  real app might not afford. `--one-in 10 --follow-up 10000` takes about 620 samples a run of the shop.
+  Here that costs little: watching four of the shop's hot sites takes about 30% longer than watching a
+  quiet one, and an empty loop about 55% longer. A watched site adds only a few bytes to a report.
+- **Memory limits `--runs`** long before its stated maximum does, since every report of a batch is kept.
+  On four cores, a million runs of the shop take about 3 seconds and 150 MB. If memory runs out, ask for
+  fewer runs. The first batch's reports are freed before a follow-up begins.
+- **Very many bugs in a large program are slow at `--one-in 1`.** With 1,000 branches that are all bugs,
+  100,000 runs take over a minute. Fewer runs or sparser sampling take less time, but name fewer bugs.
+
 ## What's proved
-These hold for any reports, whenever the command gets as far as printing. A *report* has one run's
-samples and how it ended. A *round* is one search for a suspect, among the runs in which no earlier
-suspect was seen true. The *scoring*, in src/evidence.stet, decides what deserves blame in a round.
-It isn't proved that the scoring names a real cause, or clears an innocent condition.
+`stet prove` shows that these hold for any reports, whenever the command gets as far as printing. It
+isn't proved that the command ends, or that it never panics. Indexes and sums that the compiler couldn't
+prove safe are checked at run time. Nor is it proved that the scoring, in src/scoring.stet, names a real
+cause or clears an innocent condition.
 
 **Samples**
 - A visit is sampled just when its site's countdown has run out. It's counted once, with the site and
@@ -222,9 +313,9 @@ It isn't proved that the scoring names a real cause, or clears an innocent condi
 - That rate and those numbers can only withhold blame. They never give it, or change a rise, and they
   withhold none at a site that's sampled at every visit, or that no run of the round sampled twice.
 - At each site that's being sampled, both directions of a branch, or all six signs of a kept value, are
-  candidates, and nothing else is. The first batch's rates leave no site out. Each suspect has the best
-  score of its round, and a tie goes to the earlier site and then the narrower condition. The search
-  ends only when the scoring blames no candidate.
+  *candidates* for blame, and nothing else is. The first batch's rates leave no site out. Each suspect
+  has the best score of its round, and a tie goes to the earlier site and then the narrower condition,
+  such as `< 0` before `<= 0`. The search ends only when the scoring blames no candidate.
 - In a suspect's round, the runs that saw it true fail more often than all that sampled its site. So a
   condition gets no blame if every run that sampled its site saw it true, or if no passing run sampled
   that site. Over the whole batch, a later suspect's runs may fail no more often than any others.
@@ -262,40 +353,20 @@ It isn't proved that the scoring names a real cause, or clears an innocent condi
   blame in the follow-up's first round.
 
 ## What's only tested
-- The scoring. It's proved that a suspect's runs failed more often in the reports, but luck or skewed
-  sampling can do that for an innocent condition. That the scoring clears those, that it blames real
-  causes, and that its estimate is right are only tested. Its limits are tested on worked examples.
-  It doesn't clear an innocent condition that only stands out once earlier suspects' runs are set aside,
-  which just gets the warning.
-- The rest of the summary: that each list of crash lines stands under the right heading, and the
-  numbers in those headings, are read back from drawn summaries. So are the "Mostly predicts" lines,
-  the warnings and the printed runners-up, with the order of their ties. The percentages and the
-  conditions' words are tested on worked examples, as is that the command prints it all.
-- That the machine tells the sampler what really happened, that each run ends with one report, that
-  the ranking is given the rates that the sampler used, and that sites are numbered in order of line.
-- That a follow-up's runs are those of a larger `--runs`, or of `--seed S --runs N`, with every visit to
-  a watched site and none to any other, so that each failure goes to the first suspect that was really
-  true in it. That the first summary doesn't change, that `--watch` finds its line's site, and the
-  follow-up's printed words.
-- That `--follow-up-seed` reaches the follow-up, that a different seed whose runs overlap the first
-  batch's is refused too, and that no seed is refused without an overlap.
-- That the countdowns are fair, keep to the budget and change no run, and that a seed gives the same
-  answer on one core as on many.
-- That a clear cause is found in a loop of any length, on drawn reports and on example programs, unless
-  no passing run is nearly as long as its failing ones, which is the limit on hangs above. That three
-  are found in turn, as branches or signs, with one visit in 10 sampled. With one in 4 or 50, a cause
-  is found if it cuts its loop short at once, if a commoner bug stops runs before the loop, or both.
-  With one in 4 or 30, a flag that causes failures is found though it changes its loop's length.
-  With one in 1 or 2, a branch or a sign that only harms long runs is found, even if their lengths vary.
-- That luck blames an innocent condition in about 1 round in 100 at most, even if failing runs go
-  round its loop more or less often. That's counted for conditions that are true at random, for a
-  whole run, in bursts, periodically and once in a run. It's counted for branches and for signs, with
-  full and sparse sampling, and in the round after a real suspect. It's also counted for a title in
-  drawn loops that failing runs leave early, where other runs may skip the loop or crash before it,
-  for a flag that changes the length of the failing runs or the passing ones, and where failing runs
-  are just a little longer than the longest passing ones.
-- The assembler and the machine, and that the built program finds the bugs planted in the shop and in
-  a program with 50 of them.
-
-It isn't proved that the command ends, or that it never panics. Indexes and sums that the compiler
-couldn't prove safe are checked at run time.
+`stet test --scripts` tries these on example programs and on randomly drawn runs.
+- Outside the limits above, a clear cause is found, as a branch or a sign, in a loop of any length and
+  with full or sparse sampling. The bugs planted in the shop are found, as are 50 in one program.
+- Outside those limits, an innocent condition is blamed in about 1 round in 100 at most, even if failing
+  runs go round its loop more or less often.
+- A rise is a cautious estimate, and the rest of the summary is printed correctly: its percentages, its
+  conditions' words, its warnings, and which lines stand under which suspect.
+- The assembler and the machine work as described, sites are numbered in order of line, and each run
+  leaves one report of what really happened in it.
+- Sampling is fair, keeps to the budget, changes no run, and uses the rates that the scoring is told. A
+  seed gives the same answer on one core as on many.
+- A follow-up leaves the first summary as it is, and makes the runs of a larger `--runs`, or of
+  `--seed S --runs N`. It samples every visit to a watched site and none to any other, and `--watch`
+  finds its line's site.
+- A `--follow-up-seed` is refused just when its runs would overlap the first batch's and there's a site
+  to watch, even if the two seeds differ.
+- The example at the top of this page runs as shown.
