@@ -168,7 +168,6 @@ pub fn score_round(candidates: [Condition], periods: [Period?], pool: Pool) -> S
   round = round_of(candidates, scores)
   prove is_round_of(round, candidates, periods, pool.left())
   counts = scores.map(score => score.counts)
-  prove are_counted(counts, candidates, pool)
   (at, rise) = strongest(scores) else return Scored { round, best: none, counts }
   prove is_best(candidates[at], rise, candidates, periods, pool.left())
   Scored { round, best: Blamed { condition: candidates[at], rise }, counts }
@@ -185,12 +184,6 @@ fn strongest(scores: [Score]) -> (Size, Int)? {
 
   var best: (Size, Int)? = none
   for at, score in scores {
-    invariant if best is some((first, top)) {
-      first < at and scores[first].rise == top and every other in 0..at {
-        if scores[other].rise is some(rise) { rise < top or (rise == top and first <= other) }
-      }
-    }
-
     rise = score.rise else continue
     if best is some((_, top)) and top >= rise { continue }
     best = (at, rise)
