@@ -1,5 +1,4 @@
 // A slow, plain account of the evidence, which works on every sample and never on a packed report.
-import arrays
 import ./conditions { Condition }
 import ./evidence { Evidence, Group, Split }
 import ./helpers { report_of }
@@ -13,12 +12,11 @@ pub fn times(count: Size, failed: Bool, samples: [List<Outcome>; 3]) -> List<Run
   List.filled(count, Run { failed, samples })
 }
 
-pub fn Run.report(self) -> Report {
-  report_of(
-    @failed,
-    @samples.map(seen => arrays.map([0, 1, 2], o => seen.count(each => each == o))),
-  )
+fn counts_of(seen: [Outcome]) -> [Size; 3] {
+  [seen.count(o => o == 0), seen.count(o => o == 1), seen.count(o => o == 2)]
 }
+
+pub fn Run.report(self) -> Report { report_of(@failed, @samples.map(counts_of)) }
 
 pub fn Run.found_true(self, site: Int, outcomes: Outcomes) -> Bool {
   @samples[site].any(outcome => (outcomes >> outcome) & 1 == 1)
